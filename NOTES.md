@@ -1,0 +1,14 @@
+# Notes
+
+## Open questions about the spec
+- Does "no input may cost more than order n log n" cover an inconsistent comparison? We assume that
+  it does, since a comparison written with `<=`, or a column with a NaN in it, shouldn't freeze the
+  simulator.
+
+## Rules that must always hold
+1. No entry is lost, repeated or changed, whatever the comparison answers, and even if it fails.
+2. With a sound comparison, the keys come out in the order that a simple, slow sort would give.
+3. No logbook and no comparison makes the sort crash, or cost more than order n log n.
+4. A column that's already in order, or has only a few different values, takes close to linear time.
+5. The sort works in place, so it needs no memory beyond a little stack.
+6. A million entries are reordered in a fraction of a second.
