@@ -1,0 +1,43 @@
+// With a sound comparison, the keys come out as the slow sort gives them.
+import pdqsort
+import ./model { by_key, is_sorted_from, numbered }
+
+fn sorts_correctly(keys: [Int]) -> Bool {
+  var items = numbered(keys)
+  pdqsort.sort(edit items, by_key)
+  is_sorted_from(items, keys)
+}
+
+test "any keys are sorted" (keys: List<Int>) { expect sorts_correctly(keys) }
+
+test "every list of up to five keys is sorted, with and without ties" {
+  for size in 0..=5 {
+    for digits in 0..size.pow(size) {
+      expect sorts_correctly(List.filled_by(size, place => digits / size.pow(place) % size))
+    }
+  }
+}
+
+test "the comparison chooses the order" {
+  var types: List<Text> = ["DC-3", "A320", "Spitfire", "C172"]
+  pdqsort.sort(edit types, (a, b) => a > b)
+  expect types == ["Spitfire", "DC-3", "C172", "A320"]
+}
+
+test "sorting part of a list leaves the rest alone" {
+  var minutes = [90, 70, 50, 30, 10]
+  pdqsort.sort(edit minutes[1..4], (a, b) => a < b)
+  expect minutes == [90, 30, 50, 70, 10]
+}
+
+unique type Ticket { seat: Int }
+
+test "items needn't be copyable, and may borrow" {
+  var tickets = List.filled_by(100, i => Ticket { seat: i * 37 % 100 })
+  pdqsort.sort(edit tickets, (a, b) => a.seat < b.seat)
+  expect tickets.map(ticket => ticket.seat) == List.filled_by(100, i => i)
+
+  var airports = "LOWI EGLL KSEA".words().list()
+  pdqsort.sort(edit airports, (a, b) => a < b)
+  expect airports == ["EGLL", "KSEA", "LOWI"]
+}
