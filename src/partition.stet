@@ -1,0 +1,78 @@
+// Partitions a slice in blocks, as in Edelkamp and Weiß's BlockQuicksort.
+//
+// A branch on a comparison with the pivot is mispredicted half of the time. So we first go through
+// a block at each end, and only note which items are on the wrong side, which takes no branch. Then
+// we swap those in pairs.
+
+const block_size = 128
+
+type Count = Int where 0 <= it <= block_size
+
+// Moves the items that belong on the left to the front, and returns how many they are.
+//
+// It asks about each item exactly once, so answers that contradict each other can't confuse it.
+pub fn partition<T: Any, E>(edit items: [T], goes_left: fn(T) -> Bool fails E) -> Size fails E {
+  // The items in low..high haven't been looked at yet.
+  var low = 0, high = items.size
+
+  // Each side's latest block has its misplaced items at offsets[done..count]. On the left those
+  // count up from left_base, and on the right they count down from right_base.
+  var left_offsets = [u8(0); block_size], left_base = 0, left_done = 0, left_count = 0
+  var right_offsets = [u8(0); block_size], right_base = 0, right_done = 0, right_count = 0
+
+  while low < high {
+    if left_done == left_count {
+      // If the right needs a block too, it gets half of what remains.
+      size = min(block_size, if right_done == right_count { (high - low) / 2 } else { high - low })
+      block = items[low..low + size]
+      left_count = note_offsets(edit left_offsets, size, i => not goes_left(block[i]))
+      (left_base, left_done) = (low, 0)
+      low += size
+    }
+
+    if right_done == right_count {
+      size = min(block_size, high - low)
+      block = items[high - size..high]
+      right_count = note_offsets(edit right_offsets, size, i => goes_left(block[size - 1 - i]))
+      (right_base, right_done) = (high - 1, 0)
+      high -= size
+    }
+
+    pairs = min(left_count - left_done, right_count - right_done)
+    lefts = left_offsets[left_done..left_done + pairs]
+    rights = right_offsets[right_done..right_done + pairs]
+    for i in 0..pairs { items.swap(left_base + lefts[i], right_base - rights[i]) }
+    left_done += pairs
+    right_done += pairs
+  }
+
+  // At most one side still has misplaced items. They go to its inner end, which moves the boundary.
+  var boundary = low
+  for offset in reverse left_offsets[left_done..left_count] {
+    boundary -= 1
+    items.swap(left_base + offset, boundary)
+  }
+
+  for offset in reverse right_offsets[right_done..right_count] {
+    items.swap(right_base - offset, boundary)
+    boundary += 1
+  }
+
+  boundary
+}
+
+// Writes the offsets in 0..size that are misplaced, in order, and returns how many they are.
+inline fn note_offsets<E>(
+  edit offsets: [u8; block_size],
+  size: Count,
+  is_misplaced: fn(Int) -> Bool fails E,
+) -> Count fails E {
+  var count = 0
+  for offset in 0..size {
+    // Every offset is written, and the next one overwrites it unless it was counted.
+    offsets[count] = u8(offset)
+    count += Int(is_misplaced(offset))
+  }
+
+  count
+}
