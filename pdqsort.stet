@@ -2,11 +2,7 @@
 
 pub module
 
-import ./src/heapsort
-import ./src/insertion
-
-// A range of up to this many items goes to insertion sort.
-const max_short_size = 16
+import ./src/quicksort
 
 // Sorts the items in place. `before(a, b)` returns true if `a` has to come before `b`, so compare
 // with `<` or `>`. Items that tie may change places.
@@ -15,6 +11,5 @@ const max_short_size = 16
 pub fn sort<T: Any, E>(edit items: [T], before: fn(T, T) -> Bool fails E) fails E {
   tested claim is_permutation(items, old items)
 
-  if items.size <= max_short_size { return insertion.sort(edit items, before) }
-  heapsort.sort(edit items, before)
+  quicksort.sort(edit items, before)
 }

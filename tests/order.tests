@@ -1,6 +1,7 @@
 // With a sound comparison, the keys come out as the slow sort gives them.
 import pdqsort
 import ./model { by_key, is_sorted_from, numbered }
+import ./shapes { Shape }
 
 fn sorts_correctly(keys: [Int]) -> Bool {
   var items = numbered(keys)
@@ -16,6 +17,17 @@ test "every list of up to five keys is sorted, with and without ties" {
       expect sorts_correctly(List.filled_by(size, place => digits / size.pow(place) % size))
     }
   }
+}
+
+test "every shape is sorted at every size up to 70" {
+  shape = each(Shape.all)
+  for size in 0..=70 { expect sorts_correctly(shape.keys(size, seed: size)) }
+}
+
+type LongerSize = Int where 70 <= it <= 1200
+
+test "longer lists are sorted" (shape: Shape, size: LongerSize, seed: u32) {
+  expect sorts_correctly(shape.keys(size, seed))
 }
 
 test "the comparison chooses the order" {

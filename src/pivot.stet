@@ -1,0 +1,37 @@
+// Chooses a pivot from a sample of about the square root of the number of items.
+//
+// The sample is a tree. A range has three parts of an eighth of its size, one near each end and one
+// in the middle, and its pivot is the median of theirs. A part that's too short to divide again
+// stands for its middle item.
+
+// This is also the shortest range that a pivot can be chosen for.
+const parts_per_range = 8
+
+// Returns the position of an item that's likely to be near the median.
+pub fn choose<T: Any, E>(items: [T], before: fn(T, T) -> Bool fails E) -> Size fails E {
+  require items.size >= parts_per_range
+
+  median_around(items, items.size / 2, items.size, before)
+}
+
+fn median_around<T: Any, E>(
+  items: [T],
+  middle: Size,
+  size: Size,
+  before: fn(T, T) -> Bool fails E,
+) -> Size fails E {
+  part = size / parts_per_range
+  var a = middle - 3 * part, b = middle, c = middle + 3 * part
+  if part >= parts_per_range {
+    a = median_around(items, a, part, before)
+    b = median_around(items, b, part, before)
+    c = median_around(items, c, part, before)
+  }
+
+  // Making all three comparisons is cheaper than branching on the first two.
+  a_before_b = before(items[a], items[b])
+  a_before_c = before(items[a], items[c])
+  b_before_c = before(items[b], items[c])
+  b_or_c = if a_before_b == b_before_c { b } else { c }
+  if a_before_b == a_before_c { b_or_c } else { a }
+}

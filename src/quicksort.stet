@@ -1,0 +1,63 @@
+// The quicksort's main loop, which decides what to do with each range.
+
+import ./heapsort
+import ./insertion
+import ./partition { partition }
+import ./pivot
+
+// A range of up to this many items goes to insertion sort.
+const max_short_size = 16
+
+pub fn sort<T: Any, E>(edit items: [T], before: fn(T, T) -> Bool fails E) fails E {
+  sort_range(
+    edit items,
+    Range { start: 0, end: items.size, chances: items.size.bit_width() },
+    before,
+  )
+}
+
+// A part of the slice that's still to be sorted, and what earlier splits have shown about it.
+data Range {
+  start: Size,
+  end: Size,
+
+  // How many more lopsided splits it may have before heapsort takes over. Any other split takes an
+  // eighth off the range, so an item goes through only order log n splits in all.
+  chances: Size,
+}
+
+fn Range.size(self) -> Int { @end - @start }
+
+fn sort_range<T: Any, E>(edit items: [T], whole: Range, before: fn(T, T) -> Bool fails E) fails E {
+  var range = whole
+  while range.size() > max_short_size {
+    Range { start, end, .. } = range
+    if range.chances == 0 { return heapsort.sort(edit items[start..end], before) }
+
+    items.swap(start, start + pivot.choose(items[start..end], before))
+    middle = start + split_around_first(edit items[start..end], before)
+    is_lopsided = min(middle - start, end - middle - 1) < range.size() / 8
+    chances = range.chances - Int(is_lopsided)
+    left = Range { start, end: middle, chances }
+    right = Range { start: middle + 1, end, chances }
+
+    // Recursing only into the shorter side keeps the stack to log2 n levels.
+    (shorter, longer) = if left.size() < right.size() { (left, right) } else { (right, left) }
+    sort_range(edit items, shorter, before)
+    range = longer
+  }
+
+  insertion.sort(edit items[range.start..range.end], before)
+}
+
+// Moves the first item to its final position, and returns that. The items that have to come before
+// it end up on its left, and the rest on its right.
+fn split_around_first<T: Any, E>(edit items: [T], before: fn(T, T) -> Bool fails E) -> Size
+    fails E {
+  at = items.edit_item(
+    0,
+    (_, first, edit rest) => partition(edit rest, item => before(item, first)),
+  )
+  items.swap(0, at)
+  at
+}

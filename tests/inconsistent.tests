@@ -1,0 +1,68 @@
+// A comparison that's inconsistent, or that fails, can't lose an item or make the sort panic.
+import pdqsort
+import random
+import ./model { has_same_items, numbered }
+import ./shapes { Shape }
+
+type Mistake = always_true | coin_toss | rare_lie | or_equal | circular
+
+// What a comparison with this mistake says about whether a comes before b.
+fn Mistake.answer(self, a: Int, b: Int, edit rng: random.Rng) -> Bool {
+  match self {
+    :always_true => true
+    :coin_toss => rng.chance(0.5)
+    :rare_lie => (a < b) != rng.chance(0.01)
+    :or_equal => a <= b
+    :circular => (b - a).floor_mod(3) == 1
+  }
+}
+
+fn keeps_every_item(keys: [Int], mistake: Mistake, seed: Int) -> Bool {
+  var items = numbered(keys), rng = random.new(seed)
+  pdqsort.sort(edit items, (a, b) => mistake.answer(a.key, b.key, edit rng))
+  has_same_items(items, keys)
+}
+
+test "no mistake loses an item, in any shape" {
+  expect keeps_every_item(each(Shape.all).keys(each(16, 17, 700)), each(Mistake.all), seed: 1)
+}
+
+type SmallSize = Int where 0 <= it <= 1200
+
+test "no mistake loses an item, at any size" (
+  mistake: Mistake,
+  shape: Shape,
+  size: SmallSize,
+  seed: u32,
+) {
+  expect keeps_every_item(shape.keys(size, seed), mistake, seed)
+}
+
+test "NaNs don't lose the numbers among them" {
+  var speeds = List.filled_by(500, i => if i % 5 == 0 { 0.0 / 0.0 } else { F64(i * 37 % 500) })
+  bits = speeds.map(speed => speed.bits()).sorted()
+  pdqsort.sort(edit speeds, (a, b) => a < b)
+  expect speeds.map(speed => speed.bits()).sorted() == bits
+}
+
+data Canceled { after: Int }
+
+test "a comparison's failure stops the sort, and loses no item" {
+  keys = each(Shape.all).keys(300)
+  var needed = 0, finished = numbered(keys)
+  pdqsort.sort(edit finished, (a, b) => {
+    needed += 1
+    a.key < b.key
+  })
+
+  for limit in 0..needed by needed / 20 + 1 {
+    var items = numbered(keys), calls = 0
+    expect pdqsort.sort(edit items, (a, b) => {
+      if calls == limit { fail Canceled { after: calls } }
+      calls += 1
+      a.key < b.key
+    }) fails Canceled { after: limit }
+
+    expect has_same_items(items, keys)
+  }
+}
