@@ -24,6 +24,10 @@ data Range {
   // How many more lopsided splits it may have before heapsort takes over. Any other split takes an
   // eighth off the range, so an item goes through only order log n splits in all.
   chances: Size,
+
+  // Whether the item just before start is an earlier pivot, which no item of the range comes
+  // before.
+  follows_pivot: Bool = false,
 }
 
 fn Range.size(self) -> Int { @end - @start }
@@ -35,11 +39,22 @@ fn sort_range<T: Any, E>(edit items: [T], whole: Range, before: fn(T, T) -> Bool
     if range.chances == 0 { return heapsort.sort(edit items[start..end], before) }
 
     items.swap(start, start + pivot.choose(items[start..end], before))
+
+    // If this pivot ties with the earlier one, it has the range's least key, and every item with
+    // that key is finished as soon as it's at the front.
+    if range.follows_pivot and not before(items[start - 1], items[start]) {
+      // Clearing follows_pivot makes the next pass a split. Otherwise an inconsistent comparison
+      // could have every pass set aside one item, which would take quadratic time.
+      ties = gather_ties_with_first(edit items[start..end], before)
+      range = Range { ..range, start: start + ties, follows_pivot: false }
+      continue
+    }
+
     middle = start + split_around_first(edit items[start..end], before)
     is_lopsided = min(middle - start, end - middle - 1) < range.size() / 8
     chances = range.chances - Int(is_lopsided)
-    left = Range { start, end: middle, chances }
-    right = Range { start: middle + 1, end, chances }
+    left = Range { ..range, end: middle, chances }
+    right = Range { start: middle + 1, end, chances, follows_pivot: true }
 
     // Recursing only into the shorter side keeps the stack to log2 n levels.
     (shorter, longer) = if left.size() < right.size() { (left, right) } else { (right, left) }
@@ -60,4 +75,14 @@ fn split_around_first<T: Any, E>(edit items: [T], before: fn(T, T) -> Bool fails
   )
   items.swap(0, at)
   at
+}
+
+// Given that the first item has the least key, moves all those with that key to the front, and
+// returns how many they are.
+fn gather_ties_with_first<T: Any, E>(edit items: [T], before: fn(T, T) -> Bool fails E) -> Size
+    fails E {
+  1 + items.edit_item(
+    0,
+    (_, first, edit rest) => partition(edit rest, item => not before(first, item)),
+  )
 }

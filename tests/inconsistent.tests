@@ -1,4 +1,5 @@
-// A comparison that's inconsistent, or that fails, can't lose an item or make the sort panic.
+// A comparison that's inconsistent, or that fails, can't lose an item, or make the sort panic or
+// crawl.
 import pdqsort
 import random
 import ./model { has_same_items, numbered }
@@ -36,6 +37,30 @@ test "no mistake loses an item, at any size" (
   seed: u32,
 ) {
   expect keeps_every_item(shape.keys(size, seed), mistake, seed)
+}
+
+test "no mistake takes over 4 n log2 n comparisons" {
+  mistake = each(Mistake.all)
+  var keys = each(Shape.shuffled, :all_equal, :ascending).keys(4096), rng = random.new(1), calls = 0
+  pdqsort.sort(edit keys, (a, b) => {
+    calls += 1
+    mistake.answer(a, b, edit rng)
+  })
+
+  expect calls <= 4 * 4096 * 12
+}
+
+// Every pivot seems to tie with the one before it, and yet to come before each item that's left.
+test "a comparison that only pretends to find ties doesn't take quadratic time" {
+  var keys = List.filled_by(4096, i => i), calls = 0, last_asked = -1
+  pdqsort.sort(edit keys, (a, b) => {
+    calls += 1
+    is_gathering = a == last_asked
+    last_asked = a
+    is_gathering and b != a
+  })
+
+  expect calls <= 4 * 4096 * 12
 }
 
 test "NaNs don't lose the numbers among them" {

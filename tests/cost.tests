@@ -1,0 +1,30 @@
+// The sort's cost, counted in comparisons so that it's the same on every machine.
+import pdqsort
+import ./shapes { Shape }
+
+const log2_size = 13
+const size = 1 << log2_size
+
+// Sorts the keys, checks the result, and returns the number of comparisons for each key.
+fn cost_per_key(take keys: List<Int>) -> F64 {
+  expected = keys.sorted()
+  var comparisons = 0
+  pdqsort.sort(edit keys, (a, b) => {
+    comparisons += 1
+    a < b
+  })
+
+  expect keys == expected
+  F64(comparisons) / F64(keys.size)
+}
+
+test "a few different values take a few passes, however many items there are" {
+  count = each(size / 4, size * 4)
+  expect cost_per_key(Shape.all_equal.keys(count)) <= 2.2
+  expect cost_per_key(Shape.two_values.keys(count)) <= 3.2
+  expect cost_per_key(Shape.eight_values.keys(count)) <= 5.2
+}
+
+test "no shape takes much over n log2 n comparisons" {
+  expect cost_per_key(each(Shape.all).keys(size)) <= 1.3 * F64(log2_size)
+}
