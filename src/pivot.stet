@@ -4,6 +4,8 @@
 // in the middle, and its pivot is the median of theirs. A part that's too short to divide again
 // stands for its middle item.
 
+import random
+
 // This is also the shortest range that a pivot can be chosen for.
 const parts_per_range = 8
 
@@ -21,7 +23,7 @@ fn median_around<T: Any, E>(
   before: fn(T, T) -> Bool fails E,
 ) -> Size fails E {
   part = size / parts_per_range
-  var a = middle - 3 * part, b = middle, c = middle + 3 * part
+  var [a, b, c] = middles_of_parts(middle, part)
   if part >= parts_per_range {
     a = median_around(items, a, part, before)
     b = median_around(items, b, part, before)
@@ -34,4 +36,29 @@ fn median_around<T: Any, E>(
   b_before_c = before(items[b], items[c])
   b_or_c = if a_before_b == b_before_c { b } else { c }
   if a_before_b == a_before_c { b_or_c } else { a }
+}
+
+// Swaps each item that `choose` would look at with one from anywhere in the slice, so that a
+// pattern which led to one bad pivot is unlikely to lead to another.
+pub fn shuffle_sample<T: Any>(edit items: [T]) {
+  require items.size >= parts_per_range
+
+  // A fixed seed makes a sort repeatable. Data that's built to defeat it only gets heapsort.
+  var rng = random.new(items.size)
+  shuffle_around(edit items, items.size / 2, items.size, edit rng)
+}
+
+fn shuffle_around<T: Any>(edit items: [T], middle: Size, size: Size, edit rng: random.Rng) {
+  part = size / parts_per_range
+  for at in middles_of_parts(middle, part) {
+    if part >= parts_per_range {
+      shuffle_around(edit items, at, part, edit rng)
+    } else {
+      items.swap(at, rng.below(items.size))
+    }
+  }
+}
+
+fn middles_of_parts(middle: Size, part: Size) -> [Int; 3] {
+  [middle - 3 * part, middle, middle + 3 * part]
 }

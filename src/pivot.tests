@@ -14,3 +14,19 @@ test "a long range's pivot is near its median" {
   rng.shuffle(edit keys)
   expect 3500 <= keys[choose(keys, (a, b) => a < b)] <= 6500
 }
+
+test "a little shuffling breaks up a sample that holds all the least keys" {
+  var keys = List.filled_by(10_000, i => i), sampled = Set<Int>()
+  _ = choose(keys, (a, b) => {
+    sampled.extend([a, b])
+    a < b
+  })
+
+  for at in sampled { keys[at] -= 10_000 }
+  expect keys[choose(keys, (a, b) => a < b)] < 0
+
+  unshuffled = copy keys
+  shuffle_sample(edit keys)
+  expect 3500 <= keys[choose(keys, (a, b) => a < b)] <= 6500
+  expect List.filled_by(10_000, i => Int(keys[i] != unshuffled[i])).sum() <= 2 * sampled.size
+}

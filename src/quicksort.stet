@@ -56,6 +56,12 @@ fn sort_range<T: Any, E>(edit items: [T], whole: Range, before: fn(T, T) -> Bool
     left = Range { ..range, end: middle, chances }
     right = Range { start: middle + 1, end, chances, follows_pivot: true }
 
+    if is_lopsided {
+      for side in [left, right] {
+        if side.size() > max_short_size { pivot.shuffle_sample(edit items[side.start..side.end]) }
+      }
+    }
+
     // Recursing only into the shorter side keeps the stack to log2 n levels.
     (shorter, longer) = if left.size() < right.size() { (left, right) } else { (right, left) }
     sort_range(edit items, shorter, before)

@@ -1,5 +1,6 @@
 // The sort's cost, counted in comparisons so that it's the same on every machine.
 import pdqsort
+import ./adversary
 import ./shapes { Shape }
 
 const log2_size = 13
@@ -27,4 +28,11 @@ test "a few different values take a few passes, however many items there are" {
 
 test "no shape takes much over n log2 n comparisons" {
   expect cost_per_key(each(Shape.all).keys(size)) <= 1.3 * F64(log2_size)
+}
+
+test "keys that are built to defeat this very sort take under 3 n log2 n comparisons" {
+  keys = adversary.hostile_keys(size)
+
+  // The lower limit shows that the attack worked, and so that this test reaches heapsort.
+  expect 2.0 * F64(log2_size) <= cost_per_key(keys) <= 3.0 * F64(log2_size)
 }
