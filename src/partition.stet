@@ -8,12 +8,22 @@ const block_size = 128
 
 type Count = Int where 0 <= it <= block_size
 
-// Moves the items that belong on the left to the front, and returns how many they are.
+pub data Split {
+  // How many items belong on the left.
+  boundary: Size,
+
+  // How many pairs were swapped between blocks, which is none if the items were already
+  // partitioned.
+  crossings: Size,
+}
+
+// Moves the items that belong on the left to the front.
 //
 // It asks about each item exactly once, so answers that contradict each other can't confuse it.
-pub fn partition<T: Any, E>(edit items: [T], goes_left: fn(T) -> Bool fails E) -> Size fails E {
+pub fn partition<T: Any, E>(edit items: [T], goes_left: fn(T) -> Bool fails E) -> Split fails E {
   // The items in low..high haven't been looked at yet.
   var low = 0, high = items.size
+  var crossings = 0
 
   // Each side's latest block has its misplaced items at offsets[done..count]. On the left those
   // count up from left_base, and on the right they count down from right_base.
@@ -44,6 +54,7 @@ pub fn partition<T: Any, E>(edit items: [T], goes_left: fn(T) -> Bool fails E) -
     for i in 0..pairs { items.swap(left_base + lefts[i], right_base - rights[i]) }
     left_done += pairs
     right_done += pairs
+    crossings += pairs
   }
 
   // At most one side still has misplaced items. They go to its inner end, which moves the boundary.
@@ -58,7 +69,7 @@ pub fn partition<T: Any, E>(edit items: [T], goes_left: fn(T) -> Bool fails E) -
     boundary += 1
   }
 
-  boundary
+  Split { boundary, crossings }
 }
 
 // Writes the offsets in 0..size that are misplaced, in order, and returns how many they are.

@@ -4,7 +4,7 @@ import /tests/model { has_same_items, numbered }
 // Partitions items whose key is 0 if they belong on the left, and 1 if they don't.
 fn partitions_correctly(keys: [Int]) -> Bool {
   var items = numbered(keys), times_asked = List.filled(keys.size, 0)
-  boundary = partition(edit items, item => {
+  Split { boundary, crossings } = partition(edit items, item => {
     times_asked[item.id] += 1
     item.key == 0
   })
@@ -13,6 +13,7 @@ fn partitions_correctly(keys: [Int]) -> Bool {
     and items[..boundary].all(item => item.key == 0)
     and items[boundary..].all(item => item.key == 1)
     and times_asked.all(times => times == 1)
+    and (crossings == 0 or not keys.is_sorted())
 }
 
 test "every arrangement of up to ten items is partitioned" {

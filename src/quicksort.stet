@@ -2,18 +2,16 @@
 
 import ./heapsort
 import ./insertion
-import ./partition { partition }
+import ./partition { Split, partition }
 import ./pivot
+import ./presorted
 
 // A range of up to this many items goes to insertion sort.
 const max_short_size = 16
 
 pub fn sort<T: Any, E>(edit items: [T], before: fn(T, T) -> Bool fails E) fails E {
-  sort_range(
-    edit items,
-    Range { start: 0, end: items.size, chances: items.size.bit_width() },
-    before,
-  )
+  whole = Range { start: 0, end: items.size, chances: items.size.bit_width() }
+  sort_range(edit items, whole, before)
 }
 
 // A part of the slice that's still to be sorted, and what earlier splits have shown about it.
@@ -28,6 +26,9 @@ data Range {
   // Whether the item just before start is an earlier pivot, which no item of the range comes
   // before.
   follows_pivot: Bool = false,
+
+  // Whether it's worth looking for items that are already in order.
+  may_be_sorted: Bool = true,
 }
 
 fn Range.size(self) -> Int { @end - @start }
@@ -37,6 +38,7 @@ fn sort_range<T: Any, E>(edit items: [T], whole: Range, before: fn(T, T) -> Bool
   while range.size() > max_short_size {
     Range { start, end, .. } = range
     if range.chances == 0 { return heapsort.sort(edit items[start..end], before) }
+    if range.may_be_sorted and presorted.try_finish(edit items[start..end], before) { return }
 
     items.swap(start, start + pivot.choose(items[start..end], before))
 
@@ -50,11 +52,14 @@ fn sort_range<T: Any, E>(edit items: [T], whole: Range, before: fn(T, T) -> Bool
       continue
     }
 
-    middle = start + split_around_first(edit items[start..end], before)
+    split = split_around_first(edit items[start..end], before)
+    middle = start + split.boundary
     is_lopsided = min(middle - start, end - middle - 1) < range.size() / 8
     chances = range.chances - Int(is_lopsided)
-    left = Range { ..range, end: middle, chances }
-    right = Range { start: middle + 1, end, chances, follows_pivot: true }
+    is_quiet = 2 * split.crossings < presorted.max_strays(range.size())
+    may_be_sorted = is_quiet and not is_lopsided
+    left = Range { ..range, end: middle, chances, may_be_sorted }
+    right = Range { start: middle + 1, end, chances, follows_pivot: true, may_be_sorted }
 
     if is_lopsided {
       for side in [left, right] {
@@ -71,24 +76,25 @@ fn sort_range<T: Any, E>(edit items: [T], whole: Range, before: fn(T, T) -> Bool
   insertion.sort(edit items[range.start..range.end], before)
 }
 
-// Moves the first item to its final position, and returns that. The items that have to come before
-// it end up on its left, and the rest on its right.
-fn split_around_first<T: Any, E>(edit items: [T], before: fn(T, T) -> Bool fails E) -> Size
+// Moves the first item to its final position, which is the split's boundary. The items that have to
+// come before it end up on its left, and the rest on its right.
+fn split_around_first<T: Any, E>(edit items: [T], before: fn(T, T) -> Bool fails E) -> Split
     fails E {
-  at = items.edit_item(
-    0,
-    (_, first, edit rest) => partition(edit rest, item => before(item, first)),
-  )
-  items.swap(0, at)
-  at
+  split = items.edit_item(0, (_, first, edit rest) => {
+    partition(edit rest, item => before(item, first))
+  })
+
+  items.swap(0, split.boundary)
+  split
 }
 
 // Given that the first item has the least key, moves all those with that key to the front, and
 // returns how many they are.
 fn gather_ties_with_first<T: Any, E>(edit items: [T], before: fn(T, T) -> Bool fails E) -> Size
     fails E {
-  1 + items.edit_item(
-    0,
-    (_, first, edit rest) => partition(edit rest, item => not before(first, item)),
-  )
+  split = items.edit_item(0, (_, first, edit rest) => {
+    partition(edit rest, item => not before(first, item))
+  })
+
+  1 + split.boundary
 }

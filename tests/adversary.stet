@@ -8,6 +8,14 @@ import pdqsort
 pub fn hostile_keys(size: Size) -> List<Int> {
   undecided = size
   var keys = List.filled(size, undecided), next_key = 0, likely_pivot = 0
+
+  // The sort's look for items that are already in order would decide every key, and be told that
+  // they are. So the list starts with enough strays to make it give up.
+  for at in reverse 0..min(size, 4 * size.isqrt()) {
+    keys[at] = next_key
+    next_key += 1
+  }
+
   var positions = List.filled_by(size, i => i)
   pdqsort.sort(edit positions, (a, b) => {
     if keys[a] == undecided and keys[b] == undecided {

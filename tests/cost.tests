@@ -19,9 +19,26 @@ fn cost_per_key(take keys: List<Int>) -> F64 {
   F64(comparisons) / F64(keys.size)
 }
 
+test "keys that are in order, either way, take one pass" {
+  shape =
+    each(Shape.ascending, :descending, :ascending_with_ties, :descending_with_ties, :all_equal)
+  expect cost_per_key(shape.keys(size)) <= 1.01
+}
+
+test "one stray key, anywhere, costs almost nothing more" {
+  var keys = each(Shape.ascending, :descending).keys(size)
+  keys[each(0, size / 3, size - 1)] = each(-size, size)
+  expect cost_per_key(keys) <= 1.02
+}
+
+test "a few late entries after sorted keys take little over one pass" {
+  count = each(size / 4, size * 4)
+  late = Shape.shuffled.keys(10).map(key => key % count)
+  expect cost_per_key(Shape.ascending.keys(count) + late) <= 1.2
+}
+
 test "a few different values take a few passes, however many items there are" {
   count = each(size / 4, size * 4)
-  expect cost_per_key(Shape.all_equal.keys(count)) <= 2.2
   expect cost_per_key(Shape.two_values.keys(count)) <= 3.2
   expect cost_per_key(Shape.eight_values.keys(count)) <= 5.2
 }

@@ -1,0 +1,24 @@
+import /tests/model { by_key, has_same_items, is_sorted_from, numbered }
+
+type Position = Int where 0 <= it < 200
+type Stray { at: Position, key: Position }
+
+test "it only reports success if the items are sorted" (strays: List<Stray>, is_reversed: Bool) {
+  var keys = List.filled_by(200, i => i / 2)
+  for stray in strays { keys[stray.at] = stray.key - 50 }
+  if is_reversed { keys.reverse() }
+
+  var items = numbered(keys)
+  is_finished = try_finish(edit items, by_key)
+  expect if is_finished { is_sorted_from(items, keys) } else { has_same_items(items, keys) }
+}
+
+test "it finishes with as many strays as it allows, and gives up on more" {
+  // Each of these takes one item of the run with it.
+  late = each(8, 9)
+  keys = List.filled_by(256, i => i) + List.filled_by(late, i => i * 77 % 200)
+  var items = numbered(keys)
+  expect max_strays(keys.size) == 16
+  expect try_finish(edit items, by_key) == (late == 8)
+  expect is_sorted_from(items, keys) == (late == 8)
+}
