@@ -6,9 +6,6 @@ import ./partition { Split, partition }
 import ./pivot
 import ./presorted
 
-// A range of up to this many items goes to insertion sort.
-const max_short_size = 16
-
 pub fn sort<T: Any, E>(edit items: [T], before: fn(T, T) -> Bool fails E) fails E {
   whole = Range { start: 0, end: items.size, chances: items.size.bit_width() }
   sort_range(edit items, whole, before)
@@ -35,7 +32,7 @@ fn Range.size(self) -> Int { @end - @start }
 
 fn sort_range<T: Any, E>(edit items: [T], whole: Range, before: fn(T, T) -> Bool fails E) fails E {
   var range = whole
-  while range.size() > max_short_size {
+  while range.size() > insertion.max_size {
     Range { start, end, .. } = range
     if range.chances == 0 { return heapsort.sort(edit items[start..end], before) }
     if range.may_be_sorted and presorted.try_finish(edit items[start..end], before) { return }
@@ -63,7 +60,9 @@ fn sort_range<T: Any, E>(edit items: [T], whole: Range, before: fn(T, T) -> Bool
 
     if is_lopsided {
       for side in [left, right] {
-        if side.size() > max_short_size { pivot.shuffle_sample(edit items[side.start..side.end]) }
+        if side.size() > insertion.max_size {
+          pivot.shuffle_sample(edit items[side.start..side.end])
+        }
       }
     }
 
