@@ -3,6 +3,9 @@
 // A branch on a comparison with the pivot is mispredicted half of the time. So we first go through
 // a block at each end, and only note which items are on the wrong side, which takes no branch. Then
 // we swap those in pairs.
+//
+// With records of some size, most of the time goes on waiting for memory. So while we look at one
+// block, we prefetch the next. A prefetch that's out of range does no harm.
 
 const block_size = 128
 
@@ -35,7 +38,11 @@ pub fn partition<T: Any, E>(edit items: [T], goes_left: fn(T) -> Bool fails E) -
       // If the right needs a block too, it gets half of what remains.
       size = min(block_size, if right_done == right_count { (high - low) / 2 } else { high - low })
       block = items[low..low + size]
-      left_count = note_offsets(edit left_offsets, size, i => not goes_left(block[i]))
+      left_count = note_offsets(edit left_offsets, size, i => {
+        block.prefetch(i + block_size)
+        not goes_left(block[i])
+      })
+
       (left_base, left_done) = (low, 0)
       low += size
     }
@@ -43,7 +50,11 @@ pub fn partition<T: Any, E>(edit items: [T], goes_left: fn(T) -> Bool fails E) -
     if right_done == right_count {
       size = min(block_size, high - low)
       block = items[high - size..high]
-      right_count = note_offsets(edit right_offsets, size, i => goes_left(block[size - 1 - i]))
+      right_count = note_offsets(edit right_offsets, size, i => {
+        block.prefetch(size - 1 - i - block_size)
+        goes_left(block[size - 1 - i])
+      })
+
       (right_base, right_done) = (high - 1, 0)
       high -= size
     }
