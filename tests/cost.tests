@@ -1,5 +1,6 @@
 // The sort's cost, counted in comparisons so that it's the same on every machine.
 import pdqsort
+import sim
 import ./adversary
 import ./shapes { Shape }
 
@@ -52,4 +53,11 @@ test "keys that are built to defeat this very sort take under 3 n log2 n compari
 
   // The lower limit shows that the attack worked, and so that this test reaches heapsort.
   expect 2.0 * F64(log2_size) <= cost_per_key(keys) <= 3.0 * F64(log2_size)
+}
+
+test "a sort allocates nothing" {
+  for keys in Shape.all.map(shape => shape.keys(1000)) + [adversary.hostile_keys(1000)] {
+    var names = keys.map(key => (key, "flight {key}"))
+    expect sim.bytes_allocated(() => pdqsort.sort(edit names, (a, b) => a.0 < b.0)) == 0
+  }
 }
