@@ -1,4 +1,6 @@
-// An in-place sort for any slice, with a caller's comparison.
+// A pattern-defeating quicksort, after Orson Peters's, for any slice and a caller's comparison.
+//
+//     pdqsort.sort(edit flights, (a, b) => a.minutes < b.minutes)
 
 pub module
 
@@ -6,6 +8,10 @@ import ./src/quicksort
 
 // Sorts the items in place. `before(a, b)` returns true if `a` has to come before `b`, so compare
 // with `<` or `>`. Items that tie may change places.
+//
+// It allocates nothing, and takes order n log n steps at worst, whatever `before` answers. Items
+// that are already in order, either way, or that have only a few different keys, take close to
+// linear time.
 //
 // If `before` is inconsistent, or fails, the items are left in some order, and all are still there.
 pub fn sort<T: Any, E>(edit items: [T], before: fn(T, T) -> Bool fails E) fails E {
