@@ -22,6 +22,8 @@ fn median_around<T: Any, E>(
   size: Size,
   before: fn(T, T) -> Bool fails E,
 ) -> Size fails E {
+  decreases size
+
   part = size / parts_per_range
   var [a, b, c] = middles_of_parts(middle, part)
   if part >= parts_per_range {
@@ -49,6 +51,8 @@ pub fn shuffle_sample<T: Any>(edit items: [T]) {
 }
 
 fn shuffle_around<T: Any>(edit items: [T], middle: Size, size: Size, edit rng: random.Rng) {
+  decreases size
+
   part = size / parts_per_range
   for at in middles_of_parts(middle, part) {
     if part >= parts_per_range {

@@ -26,13 +26,17 @@ data Range {
 
   // Whether it's worth looking for items that are already in order.
   may_be_sorted: Bool = true,
-}
+} where start <= end
 
 fn Range.size(self) -> Int { @end - @start }
 
 fn sort_range<T: Any, E>(edit items: [T], whole: Range, before: fn(T, T) -> Bool fails E) fails E {
+  decreases whole.size()
+
   var range = whole
   while range.size() > insertion.max_size {
+    invariant range.size() <= whole.size()
+
     Range { start, end, .. } = range
     if range.chances == 0 { return heapsort.sort(edit items[start..end], before) }
     if range.may_be_sorted and presorted.try_finish(edit items[start..end], before) { return }
