@@ -33,11 +33,10 @@ fn main() {
   Console.print(unicode.format_table(rows, [:left, :right]))
 }
 
+// Flight numbers follow the dates, so they're clicked once other columns have mixed them up.
 fn click_entries(edit times: Times) {
   var entries = logbook.made_up(size)
   times.click("entries by date, in order", edit entries, by_date)
-  times.click("entries by number, up", edit entries, (a, b) => a.number < b.number)
-  times.click("entries by number, down", edit entries, (a, b) => a.number > b.number)
   times.click("entries by aircraft, up", edit entries, (a, b) => Int(a.aircraft) < Int(b.aircraft))
   times.click(
     "entries by aircraft, down",
@@ -48,6 +47,8 @@ fn click_entries(edit times: Times) {
   times.click("entries by route, down", edit entries, (a, b) => a.route > b.route)
   times.click("entries by minutes, up", edit entries, (a, b) => a.minutes < b.minutes)
   times.click("entries by minutes, down", edit entries, (a, b) => a.minutes > b.minutes)
+  times.click("entries by number, up", edit entries, (a, b) => a.number < b.number)
+  times.click("entries by number, down", edit entries, (a, b) => a.number > b.number)
   times.click("entries by miles, up", edit entries, (a, b) => a.miles < b.miles)
   times.click("entries by miles, down", edit entries, (a, b) => a.miles > b.miles)
   times.click("entries by landing, up", edit entries, (a, b) => a.landing < b.landing)
@@ -64,8 +65,6 @@ fn click_entries(edit times: Times) {
 fn click_rows(edit times: Times) {
   var log = logbook.made_up(size), rows = List.filled_by(size, i => i)
   times.click("rows by date, in order", edit rows, (a, b) => by_date(log[a], log[b]))
-  times.click("rows by number, up", edit rows, (a, b) => log[a].number < log[b].number)
-  times.click("rows by number, down", edit rows, (a, b) => log[a].number > log[b].number)
   times.click(
     "rows by aircraft, up",
     edit rows,
@@ -80,6 +79,8 @@ fn click_rows(edit times: Times) {
   times.click("rows by route, down", edit rows, (a, b) => log[a].route > log[b].route)
   times.click("rows by minutes, up", edit rows, (a, b) => log[a].minutes < log[b].minutes)
   times.click("rows by minutes, down", edit rows, (a, b) => log[a].minutes > log[b].minutes)
+  times.click("rows by number, up", edit rows, (a, b) => log[a].number < log[b].number)
+  times.click("rows by number, down", edit rows, (a, b) => log[a].number > log[b].number)
   times.click("rows by miles, up", edit rows, (a, b) => log[a].miles < log[b].miles)
   times.click("rows by miles, down", edit rows, (a, b) => log[a].miles > log[b].miles)
   times.click("rows by landing, up", edit rows, (a, b) => log[a].landing < log[b].landing)
