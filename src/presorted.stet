@@ -7,6 +7,9 @@ import ./heapsort
 
 const sample_size = 8
 
+// How many items ahead a pass prefetches. A prefetch that's out of range does no harm.
+const lookahead = 96
+
 // How many strays a range may have. It's about the square root of the size, because merging k of
 // them in place takes order k^2 moves.
 pub fn max_strays(size: Size) -> Int { 1 << (size.bit_width() / 2) }
@@ -16,12 +19,13 @@ pub fn max_strays(size: Size) -> Int { 1 << (size.bit_width() / 2) }
 pub fn try_finish<T: Any, E>(edit items: [T], before: fn(T, T) -> Bool fails E) -> Bool fails E {
   require items.size >= 2 * sample_size
 
+  var checked = 0
   if not sample_is_in_order(items, before) {
     if not sample_is_in_order(items, (a, b) => before(b, a)) { return false }
-    items.reverse()
+    checked = reverse_and_check(edit items, before)
   }
 
-  kept = move_strays_to_end(edit items, before) else return false
+  kept = move_strays_to_end(edit items, checked, before) else return false
   heapsort.sort(edit items[kept..], before)
   merge_strays(edit items, kept, before)
   true
@@ -38,25 +42,72 @@ fn sample_is_in_order<T: Any, E>(items: [T], before: fn(T, T) -> Bool fails E) -
   true
 }
 
-// Leaves a sorted run at the front and returns its size, or none if there are too many strays.
-fn move_strays_to_end<T: Any, E>(edit items: [T], before: fn(T, T) -> Bool fails E) -> Size?
-    fails E {
+// Reverses the items, and returns how many at each end are then known to be in order. Checking them
+// while they're in the cache saves a second pass over memory.
+fn reverse_and_check<T: Any, E>(edit items: [T], before: fn(T, T) -> Bool fails E) -> Size fails E {
+  half = items.size / 2
+  for low in 0..half {
+    high = items.size - 1 - low
+    items.prefetch(low + lookahead)
+    items.prefetch(high - lookahead)
+    if before(items[low], items[low + 1]) or before(items[high - 1], items[high]) {
+      items[low..high + 1].reverse()
+      return low
+    }
+
+    items.swap(low, high)
+  }
+
+  half
+}
+
+// Leaves a sorted run at the front and returns its size, or none if there are too many strays. The
+// first and the last `checked` items are known to be in order.
+fn move_strays_to_end<T: Any, E>(
+  edit items: [T],
+  checked: Size,
+  before: fn(T, T) -> Bool fails E,
+) -> Size? fails E {
+  require 2 * checked <= items.size
+
   limit = max_strays(items.size)
 
   // The run is items[..kept], and the strays so far are items[kept..next].
-  var kept = 0
-  for next in 0..items.size {
+  var kept = checked, next = checked
+  while next < items.size {
     if kept > 0 and before(items[next], items[kept - 1]) {
       // We can't tell which of the two is out of place, so both count as strays.
-      kept -= 1
-      if next + 1 - kept > limit { return none }
-    } else {
-      if kept < next { items.swap(kept, next) }
-      kept += 1
+      (kept, next) = (kept - 1, next + 1)
+      if next - kept > limit { return none }
+      continue
     }
+
+    // What follows in order joins the run, up to the checked items or else all of those.
+    unchecked_end = items.size - checked
+    end = if next < unchecked_end {
+      next + run_size(items[next..unchecked_end], before)
+    } else {
+      items.size
+    }
+
+    if kept < next {
+      for i in 0..end - next { items.swap(kept + i, next + i) }
+    }
+
+    (kept, next) = (kept + end - next, end)
   }
 
   kept
+}
+
+// Returns how many items at the front are in order.
+fn run_size<T: Any, E>(items: [T], before: fn(T, T) -> Bool fails E) -> Size fails E {
+  for next in 1..items.size {
+    items.prefetch(next + lookahead)
+    if before(items[next], items[next - 1]) { return next }
+  }
+
+  items.size
 }
 
 // Merges the sorted strays in items[kept..] into the sorted run before them. They travel down it

@@ -22,3 +22,14 @@ test "it finishes with as many strays as it allows, and gives up on more" {
   expect try_finish(edit items, by_key) == (late == 8)
   expect is_sorted_from(items, keys) == (late == 8)
 }
+
+test "a reversed range is finished wherever two neighbors have changed places" {
+  size = each(40, 41)
+  for at in 0..size - 1 {
+    var keys = List.filled_by(size, i => -i)
+    keys.swap(at, at + 1)
+    var items = numbered(keys)
+    expect try_finish(edit items, by_key)
+    expect is_sorted_from(items, keys)
+  }
+}
