@@ -1,18 +1,20 @@
-// Finishes a range in linear time if it's in order, or in reverse order, apart from a few strays.
+// Finishes a range in close to linear time if it's in order, or in reverse order, apart from a few
+// strays.
 //
 // Splitting doesn't get rid of strays, since each one that crosses the pivot changes places with an
 // item that was in order. So we take them out, sort them, and merge them back in.
 
-import ./heapsort
+import ./merge
+import ./quicksort
 
 const sample_size = 8
 
 // How many items ahead a pass prefetches. A prefetch that's out of range does no harm.
 const lookahead = 96
 
-// How many strays a range may have. It's about the square root of the size, because merging k of
-// them in place takes order k^2 moves.
-pub fn max_strays(size: Size) -> Int { 1 << (size.bit_width() / 2) }
+// How many strays a range may have among the first `seen` of its items. The limit starts low, so
+// that little time goes on a range that only looked sorted.
+pub fn max_strays(size: Size, seen: Size) -> Int { 4 + size / 64 + seen / 8 }
 
 // Sorts the items and returns true, or else returns false after at most one pass, which may have
 // moved some.
@@ -26,8 +28,8 @@ pub fn try_finish<T: Any, E>(edit items: [T], before: fn(T, T) -> Bool fails E) 
   }
 
   kept = move_strays_to_end(edit items, checked, before) else return false
-  heapsort.sort(edit items[kept..], before)
-  merge_strays(edit items, kept, before)
+  quicksort.sort(edit items[kept..], before)
+  merge.merge(edit items, kept, before)
   true
 }
 
@@ -70,26 +72,20 @@ fn move_strays_to_end<T: Any, E>(
 ) -> Size? fails E {
   require 2 * checked <= items.size
 
-  limit = max_strays(items.size)
-
   // The run is items[..kept], and the strays so far are items[kept..next].
   var kept = checked, next = checked
   while next < items.size {
     if kept > 0 and before(items[next], items[kept - 1]) {
       // We can't tell which of the two is out of place, so both count as strays.
       (kept, next) = (kept - 1, next + 1)
-      if next - kept > limit { return none }
+      if next - kept > max_strays(items.size, next) { return none }
       continue
     }
 
     // What follows in order joins the run, up to the checked items or else all of those.
     unchecked_end = items.size - checked
-    end = if next < unchecked_end {
-      next + run_size(items[next..unchecked_end], before)
-    } else {
-      items.size
-    }
-
+    var end = items.size
+    if next < unchecked_end { end = next + run_size(items[next..unchecked_end], before) }
     if kept < next {
       for i in 0..end - next { items.swap(kept + i, next + i) }
     }
@@ -108,15 +104,4 @@ fn run_size<T: Any, E>(items: [T], before: fn(T, T) -> Bool fails E) -> Size fai
   }
 
   items.size
-}
-
-// Merges the sorted strays in items[kept..] into the sorted run before them. They travel down it
-// as a group, and leave their last one behind at each stop.
-fn merge_strays<T: Any, E>(edit items: [T], kept: Size, before: fn(T, T) -> Bool fails E) fails E {
-  var start = kept
-  for count in reverse 1..=items.size - kept {
-    end = start + count
-    start = items[..start].partition_point(item => not before(items[end - 1], item))
-    items[start..end].rotate_right(count)
-  }
 }

@@ -15,12 +15,12 @@ test "it only reports success if the items are sorted" (strays: List<Stray>, is_
 
 test "it finishes with as many strays as it allows, and gives up on more" {
   // Each of these takes one item of the run with it.
-  late = each(8, 9)
+  late = each(21, 22)
   keys = List.filled_by(256, i => i) + List.filled_by(late, i => i * 77 % 200)
   var items = numbered(keys)
-  expect max_strays(keys.size) == 16
-  expect try_finish(edit items, by_key) == (late == 8)
-  expect is_sorted_from(items, keys) == (late == 8)
+  expect max_strays(keys.size, seen: keys.size) == 42
+  expect try_finish(edit items, by_key) == (late == 21)
+  expect is_sorted_from(items, keys) == (late == 21)
 }
 
 test "a reversed range is finished wherever two neighbors have changed places" {

@@ -57,7 +57,7 @@ fn sort_range<T: Any, E>(edit items: [T], whole: Range, before: fn(T, T) -> Bool
     middle = start + split.boundary
     is_lopsided = min(middle - start, end - middle - 1) < range.size() / 8
     chances = range.chances - Int(is_lopsided)
-    is_quiet = 2 * split.crossings < presorted.max_strays(range.size())
+    is_quiet = 2 * split.crossings < presorted.max_strays(range.size(), seen: 0)
     may_be_sorted = is_quiet and not is_lopsided
     left = Range { ..range, end: middle, chances, may_be_sorted }
     right = Range { start: middle + 1, end, chances, follows_pivot: true, may_be_sorted }

@@ -11,7 +11,7 @@ pub fn hostile_keys(size: Size) -> List<Int> {
 
   // The sort's look for items that are already in order would decide every key, and be told that
   // they are. So the list starts with enough strays to make it give up.
-  for at in reverse 0..min(size, 4 * size.isqrt()) {
+  for at in reverse 0..min(size, 16 + size / 32) {
     keys[at] = next_key
     next_key += 1
   }

@@ -38,6 +38,13 @@ test "a few late entries after sorted keys take little over one pass" {
   expect cost_per_key(Shape.ascending.keys(count) + late) <= 1.2
 }
 
+// That makes one stray in 100, and each takes about 21 comparisons to sort and to merge.
+test "one late entry in 200 takes little over one pass" {
+  count = size * 8
+  late = Shape.shuffled.keys(count / 200).map(key => key % count)
+  expect cost_per_key(Shape.ascending.keys(count) + late) <= 1.25
+}
+
 test "a few different values take a few passes, however many items there are" {
   count = each(size / 4, size * 4)
   expect cost_per_key(Shape.two_values.keys(count)) <= 3.2

@@ -1,0 +1,49 @@
+// Merges a short sorted run, the strays, into the long one before it, in place.
+//
+// The strays travel down the long run together, and leave their last one behind at each stop. That
+// takes order k^2 swaps for k of them. So if they're many, they leave a whole group at each stop,
+// which is then merged into its own stretch of the run.
+
+// How many items ahead a pass prefetches. A prefetch that's out of range does no harm.
+const lookahead = 64
+
+// Merges the sorted strays in items[kept..] into the sorted run before them.
+pub fn merge<T: Any, E>(edit items: [T], kept: Size, before: fn(T, T) -> Bool fails E) fails E {
+  require kept <= items.size
+
+  // What's left to merge is items[..start], and the `count` strays after it.
+  var start = kept, count = items.size - kept
+  while start > 0 and count > 0 {
+    end = start + count
+    staying = group_size(count, end)
+    moving = if staying == 1 { count } else { count - staying }
+    last = start + moving - 1
+    stop = items[..start].partition_point(item => not before(items[last], item))
+    roll_to_front(edit items[stop..last + 1], moving)
+    if staying > 1 { merge(edit items[stop + moving..end], start - stop, before) }
+    (start, count) = (stop, count - staying)
+  }
+}
+
+// How many of `count` strays to leave at the next stop, if there are `size` items in all. Each stop
+// costs a swap for every stray, so there can be about size / count stops for the price of a pass.
+fn group_size(count: Size, size: Size) -> Size {
+  require 0 < count <= size
+
+  affordable_stops = 2 * (size / count)
+  if count <= affordable_stops { 1 } else { count / max(2, min(affordable_stops, count.isqrt())) }
+}
+
+// Moves the last `count` items to the front, in one pass over the others.
+fn roll_to_front<T: Any>(edit items: [T], count: Size) {
+  require 0 < count <= items.size
+
+  distance = items.size - count
+  for at in reverse 0..distance {
+    items.prefetch(at - lookahead)
+    items.swap(at, at + count)
+  }
+
+  // Each swap moved the group's last item to its front.
+  items[..count].rotate_left(distance % count)
+}
