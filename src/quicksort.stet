@@ -1,13 +1,29 @@
 // The quicksort's main loop, which decides what to do with each range.
 
+import hint
+import ./buckets
 import ./heapsort
 import ./insertion
 import ./partition { Split, partition }
 import ./pivot
+import ./splitters { max_buckets }
 import ./presorted
 
 pub fn sort<T: Any, E>(edit items: [T], before: fn(T, T) -> Bool fails E) fails E {
   whole = Range { start: 0, end: items.size, chances: items.size.bit_width() }
+  sort_range(edit items, whole, before)
+}
+
+// For the sorts that a split into buckets makes on its way, so that there's only ever one set of
+// its tables on the stack.
+pub fn sort_without_buckets<T: Any, E>(edit items: [T], before: fn(T, T) -> Bool fails E) fails E {
+  whole = Range {
+    start: 0,
+    end: items.size,
+    chances: items.size.bit_width(),
+    bucket_threshold: items.size + 1,
+  }
+
   sort_range(edit items, whole, before)
 }
 
@@ -26,6 +42,9 @@ data Range {
 
   // Whether it's worth looking for items that are already in order.
   may_be_sorted: Bool = true,
+
+  // From this size up, it's split into many buckets at once. Shorter ranges fit in the cache.
+  bucket_threshold: Size = 1 << 16,
 } where start <= end
 
 fn Range.size(self) -> Int { @end - @start }
@@ -40,6 +59,8 @@ fn sort_range<T: Any, E>(edit items: [T], whole: Range, before: fn(T, T) -> Bool
     Range { start, end, .. } = range
     if range.chances == 0 { return heapsort.sort(edit items[start..end], before) }
     if range.may_be_sorted and presorted.try_finish(edit items[start..end], before) { return }
+
+    if range.size() >= range.bucket_threshold { return sort_by_buckets(edit items, range, before) }
 
     items.swap(start, start + pivot.choose(items[start..end], before))
 
@@ -60,7 +81,7 @@ fn sort_range<T: Any, E>(edit items: [T], whole: Range, before: fn(T, T) -> Bool
     is_quiet = 2 * split.crossings < presorted.max_strays(range.size(), seen: 0)
     may_be_sorted = is_quiet and not is_lopsided
     left = Range { ..range, end: middle, chances, may_be_sorted }
-    right = Range { start: middle + 1, end, chances, follows_pivot: true, may_be_sorted }
+    right = Range { ..range, start: middle + 1, chances, follows_pivot: true, may_be_sorted }
 
     if is_lopsided {
       for side in [left, right] {
@@ -77,6 +98,27 @@ fn sort_range<T: Any, E>(edit items: [T], whole: Range, before: fn(T, T) -> Bool
   }
 
   insertion.sort(edit items[range.start..range.end], before)
+}
+
+// Does the work of several levels of splits at once, and then sorts each bucket. It isn't inlined,
+// so that short ranges don't have its table in their frames.
+fn sort_by_buckets<T: Any, E>(edit items: [T], range: Range, before: fn(T, T) -> Bool fails E)
+    fails E {
+  hint.no_inline()
+
+  var starts: [Size; max_buckets] = [0; max_buckets]
+  chosen = buckets.partition(edit items[range.start..range.end], edit starts, before)
+  if chosen.are_common { return }
+
+  // Each level costs a chance, as if it were lopsided. If it wasn't, it halved the range, which
+  // then needs one fewer.
+  chances = max(0, range.chances - chosen.levels)
+  for bucket in 0..chosen.buckets() {
+    start = range.start + starts[bucket]
+    end = if bucket < chosen.count() { range.start + starts[bucket + 1] - 1 } else { range.end }
+    part = Range { ..range, start, end, chances, follows_pivot: bucket > 0, may_be_sorted: true }
+    sort_range(edit items, part, before)
+  }
 }
 
 // Moves the first item to its final position, which is the split's boundary. The items that have to

@@ -2,6 +2,7 @@
 //
 // The limits are on comparisons and not on time, so that a busy machine can't fail them.
 import pdqsort
+import random
 import /demo/columns { Column }
 import /demo/logbook
 import /tests/adversary
@@ -21,11 +22,26 @@ table max_passes(shape: Shape) -> F64 {
 
 fn main() {
   for shape in Shape.all { check_keys("{shape}", shape.keys(size), max_passes(shape)) }
-  check_keys("hostile", adversary.hostile_keys(size), 3.0 * F64(log2_size))
+
+  // The lower limit shows that the attack worked, and so that the sort reached heapsort.
+  hostile = adversary.hostile_keys(size)
+  check_keys("hostile", hostile, 3.0 * F64(log2_size), least: 2.0 * F64(log2_size))
+
+  // These are on both sides of the most keys that one split into buckets can set aside.
+  for count in [100, 1023, 1200, 3000] {
+    check_keys("{count} values", Shape.shuffled.keys(size).map(key => key % count), 16.0)
+  }
+
+  // Blocks grow with the range, and these sizes are on both sides of a step.
+  for count in [1_048_575, 1_048_576, 3_000_000] {
+    check_keys("{count} shuffled", Shape.shuffled.keys(count), 1.3 * F64(log2_size + 2))
+  }
+
+  for chance in [0.001, 0.5, 1.0] { check_lies(chance) }
   check_logbook()
 }
 
-fn check_keys(name: Str, take keys: List<Int>, limit: F64) {
+fn check_keys(name: Str, take keys: List<Int>, limit: F64, least: F64 = 0.0) {
   expected = keys.sorted()
   var comparisons = 0
   pdqsort.sort(edit keys, (a, b) => {
@@ -33,10 +49,24 @@ fn check_keys(name: Str, take keys: List<Int>, limit: F64) {
     a < b
   })
 
-  passes = F64(comparisons) / F64(size)
+  passes = F64(comparisons) / F64(keys.size)
   Console.print("{name}: {passes.to_fixed(2)} comparisons for each key")
   if keys != expected { fail Wrong { what: "{name} keys came out wrong" } }
   if passes > limit { fail Wrong { what: "{name} keys took too many comparisons" } }
+  if passes < least { fail Wrong { what: "{name} keys were too easy" } }
+}
+
+// The comparison says "before" with this chance, whatever the keys are.
+fn check_lies(chance: F64) {
+  var keys = Shape.shuffled.keys(size), rng = random.new(1), comparisons = 0
+  expected = keys.sorted()
+  pdqsort.sort(edit keys, (a, b) => {
+    comparisons += 1
+    rng.chance(chance) or a < b
+  })
+
+  if keys.sorted() != expected { fail Wrong { what: "lies lost a key" } }
+  if comparisons > 4 * size * log2_size { fail Wrong { what: "lies took too many comparisons" } }
 }
 
 fn check_logbook() {

@@ -68,3 +68,8 @@ test "a sort allocates nothing" {
     expect sim.bytes_allocated(() => pdqsort.sort(edit names, (a, b) => a.0 < b.0)) == 0
   }
 }
+
+test "a sort that's long enough for buckets allocates nothing" {
+  var keys = each(Shape.shuffled, :eight_values).keys(70_000)
+  expect sim.bytes_allocated(() => pdqsort.sort(edit keys, (a, b) => a < b)) == 0
+}

@@ -1,0 +1,56 @@
+// Partitions a long range around up to 1,023 pivots at once.
+//
+// Each two-way split of a long range has to fetch every item from memory again, along with whatever
+// the comparison looks up. This makes the comparisons of ten such splits while an item is in the
+// cache. It works in blocks too, and only ever swaps:
+//
+// 1. It deals most of the items into blocks that each belong to one bucket (blocks.stet).
+// 2. The few that are left over are "loose". It sorts them, together with the pivots.
+// 3. It inserts each bucket's blocks among the loose items, just after the bucket's pivot.
+//
+// If most items tie with a pivot, only those are dealt, and step 3 then finishes the sort.
+
+import hint
+import ./blocks { Blocks }
+import ./merge
+import ./quicksort
+import ./splitters { Splitters, max_buckets }
+
+// If the pivots that it returns `are_common`, the items are now sorted. Otherwise it has written
+// where each bucket starts. All but the first have their pivot just before them.
+pub fn partition<T: Any, E>(
+  edit items: [T],
+  edit starts: [Size; max_buckets],
+  before: fn(T, T) -> Bool fails E,
+) -> Splitters fails E {
+  // Its caller recurses, and mustn't keep the table of blocks on the stack.
+  hint.no_inline()
+
+  chosen = splitters.choose(edit items, before)
+  var dealt = Blocks { size: blocks.size_for(items.size) }
+  items.edit_split(items.size - chosen.count(), (edit others, pivots) => {
+    dealt.deal(edit others, pivots, ties_only: chosen.are_common, before)
+  })
+
+  sort_loose(edit items[dealt.full * dealt.size..], edit starts[..chosen.buckets()], before)
+  dealt.insert(edit items, edit starts[..chosen.buckets()])
+  chosen
+}
+
+// Sorts the loose items, which end with the pivots, and writes where each bucket starts among them.
+fn sort_loose<T: Any, E>(edit loose: [T], edit starts: [Size], before: fn(T, T) -> Bool fails E)
+    fails E {
+  first_pivot = loose.size - (starts.size - 1)
+  quicksort.sort_without_buckets(edit loose[..first_pivot], before)
+
+  // Each search goes on from the last, so the starts rise however inconsistent the answers are.
+  var below = 0
+  starts[0] = 0
+  for bucket in 1..starts.size {
+    pivot = loose[first_pivot + bucket - 1]
+    below += loose[below..first_pivot].partition_point(item => before(item, pivot))
+    starts[bucket] = below + bucket
+  }
+
+  merge.merge(edit loose, first_pivot, before)
+}
