@@ -2,12 +2,12 @@
 //
 // A branch on a comparison with the pivot is mispredicted half of the time. So we first go through
 // a block at each end, and only note which items are on the wrong side, which takes no branch. Then
-// we swap those in pairs.
-//
-// With records of some size, most of the time goes on waiting for memory. So while we look at one
-// block, we prefetch the next. A prefetch that's out of range does no harm.
+// we swap those in pairs. A block's notes are the bits of one word, so they stay in a register, and
+// counting them says where the last block's boundary will be.
 
-const block_size = 128
+import masks { clear_first_set_bit, first_set_bit }
+
+const block_size = 64
 
 type Count = Int where 0 <= it <= block_size
 
@@ -15,8 +15,7 @@ pub data Split {
   // How many items belong on the left.
   boundary: Size,
 
-  // How many pairs were swapped between blocks, which is none if the items were already
-  // partitioned.
+  // How many pairs were swapped, which is none if the items were already partitioned.
   crossings: Size,
 }
 
@@ -24,77 +23,68 @@ pub data Split {
 //
 // It asks about each item exactly once, so answers that contradict each other can't confuse it.
 pub fn partition<T: Any, E>(edit items: [T], goes_left: fn(T) -> Bool fails E) -> Split fails E {
-  // The items in low..high haven't been looked at yet.
-  var low = 0, high = items.size
+  // The items outside low..high are where they belong. The bits of `left` and `right` mark the
+  // misplaced ones in the blocks at its two ends. A block without any hasn't been looked at yet.
+  var low = 0, high = items.size, left: u64 = 0, right: u64 = 0
   var crossings = 0
 
-  // Each side's latest block has its misplaced items at offsets[done..count]. On the left those
-  // count up from left_base, and on the right they count down from right_base.
-  var left_offsets = [u8(0); block_size], left_base = 0, left_done = 0, left_count = 0
-  var right_offsets = [u8(0); block_size], right_base = 0, right_done = 0, right_count = 0
+  while high - low >= 2 * block_size {
+    if left == 0 { left = ~note(items[low..low + block_size], goes_left) }
+    if right == 0 { right = note(items[high - block_size..high], goes_left) }
+    crossings += swap_pairs(edit items, low, edit left, high - block_size, edit right)
+    low += block_size * Int(left == 0)
+    high -= block_size * Int(right == 0)
+  }
 
-  while low < high {
-    if left_done == left_count {
-      // If the right needs a block too, it gets half of what remains.
-      size = min(block_size, if right_done == right_count { (high - low) / 2 } else { high - low })
-      block = items[low..low + size]
-      left_count = note_offsets(edit left_offsets, size, i => {
-        block.prefetch(i + block_size)
-        not goes_left(block[i])
-      })
-
-      (left_base, left_done) = (low, 0)
-      low += size
+  // What's left is at most two blocks, of which one may be short.
+  if high - low > block_size {
+    middle = if right == 0 { low + block_size } else { high - block_size }
+    if left == 0 {
+      left = note(items[low..middle], goes_left) ^ first_bits(middle - low)
     }
 
-    if right_done == right_count {
-      size = min(block_size, high - low)
-      block = items[high - size..high]
-      right_count = note_offsets(edit right_offsets, size, i => {
-        block.prefetch(size - 1 - i - block_size)
-        goes_left(block[size - 1 - i])
-      })
-
-      (right_base, right_done) = (high - 1, 0)
-      high -= size
-    }
-
-    pairs = min(left_count - left_done, right_count - right_done)
-    lefts = left_offsets[left_done..left_done + pairs]
-    rights = right_offsets[right_done..right_done + pairs]
-    for i in 0..pairs { items.swap(left_base + lefts[i], right_base - rights[i]) }
-    left_done += pairs
-    right_done += pairs
-    crossings += pairs
+    if right == 0 { right = note(items[middle..high], goes_left) }
+    crossings += swap_pairs(edit items, low, edit left, middle, edit right)
+    if left == 0 { low = middle } else { high = middle }
+  } else if left == 0 and right == 0 {
+    right = note(items[low..high], goes_left)
   }
 
-  // At most one side still has misplaced items. They go to its inner end, which moves the boundary.
-  var boundary = low
-  for offset in reverse left_offsets[left_done..left_count] {
-    boundary -= 1
-    items.swap(left_base + offset, boundary)
-  }
-
-  for offset in reverse right_offsets[right_done..right_count] {
-    items.swap(right_base - offset, boundary)
-    boundary += 1
-  }
-
-  Split { boundary, crossings }
+  // One block remains, and its own misplaced items change places.
+  lefts = if left == 0 { right } else { left ^ first_bits(high - low) }
+  count = lefts.count_ones()
+  (left, right) = (first_bits(count) & ~lefts, lefts & ~first_bits(count))
+  crossings += swap_pairs(edit items, low, edit left, low, edit right)
+  Split { boundary: low + count, crossings }
 }
 
-// Writes the offsets in 0..size that are misplaced, in order, and returns how many they are.
-inline fn note_offsets<E>(
-  edit offsets: [u8; block_size],
-  size: Count,
-  is_misplaced: fn(Int) -> Bool fails E,
-) -> Count fails E {
-  var count = 0
-  for offset in 0..size {
-    // Every offset is written, and the next one overwrites it unless it was counted.
-    offsets[count] = u8(offset)
-    count += Int(is_misplaced(offset))
+// Returns a bit for each item, which is set if it belongs on the left.
+inline fn note<T: Any, E>(block: [T], goes_left: fn(T) -> Bool fails E) -> u64 fails E {
+  require block.size <= block_size
+
+  var bits: u64 = 0
+  for i in 0..block.size { bits |= u64(Int(goes_left(block[i]))) << i }
+  bits
+}
+
+// Swaps marked items of the blocks at low and high until one has none, and returns how many pairs.
+inline fn swap_pairs<T: Any>(
+  edit items: [T],
+  low: Size,
+  edit left: u64,
+  high: Size,
+  edit right: u64,
+) -> Count {
+  pairs = min(left.count_ones(), right.count_ones())
+  for _ in 0..pairs {
+    items.swap(low + first_set_bit(left), high + first_set_bit(right))
+    left = clear_first_set_bit(left)
+    right = clear_first_set_bit(right)
   }
 
-  count
+  pairs
+}
+
+fn first_bits(count: Count) -> u64 {
+  if count == 0 { 0 } else { u64.max_value() >> (64 - count) }
 }

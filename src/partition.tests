@@ -31,6 +31,14 @@ test "sizes around a whole number of blocks are partitioned, however lopsided" {
   expect partitions_correctly(List.filled_by(size, _ => Int(rng.chance(chance_of_right))))
 }
 
+test "every size up to three blocks is partitioned" {
+  chance_of_right = each(0.0, 0.1, 0.5, 0.9, 1.0)
+  var rng = random.new(1)
+  for size in 0..=3 * block_size {
+    expect partitions_correctly(List.filled_by(size, _ => Int(rng.chance(chance_of_right))))
+  }
+}
+
 test "long stretches that belong on one side are partitioned" (stretches: List<u8>) {
   var keys = List<Int>()
   for index, size in stretches { keys.grow_by(size, (index + 1) % 2) }

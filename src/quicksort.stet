@@ -70,7 +70,7 @@ fn sort_range<T: Any, E>(edit items: [T], whole: Range, before: fn(T, T) -> Bool
       // Clearing follows_pivot makes the next pass a split. Otherwise an inconsistent comparison
       // could have every pass set aside one item, which would take quadratic time.
       ties = gather_ties_with_first(edit items[start..end], before)
-      range = Range { ..range, start: start + ties, follows_pivot: false }
+      range = Range { ..range, start: start + ties, follows_pivot: false, may_be_sorted: true }
       continue
     }
 
