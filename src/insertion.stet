@@ -11,11 +11,26 @@ type Order { bits: u64 = 0 }
 
 type Position = Int where 0 <= it < max_size
 
-fn Order.get(self, rank: Position) -> Position { Int((@bits >> (4 * rank)) & 15) }
-
 fn Order.insert(edit self, rank: Position, position: Position) {
   later = @bits & (u64.max_value() <<% (4 * rank))
   @bits = (@bits ^ later) | (u64(position) << (4 * rank)) | (later <<% 4)
+}
+
+// Has a 1 in each of an Order's places.
+const ones: u64 = 0x1111_1111_1111_1111
+
+// Takes out the first position and returns it. Its item is about to change places with the one at
+// `rank`, so the order's entry for that one is changed to match.
+fn Order.pop_for_swap(edit self, rank: Position) -> Position {
+  first = Int(@bits & 15)
+  @bits >>= 4
+
+  // Subtracting 1 from every place sets the top bit of the first one that's 0.
+  differences = @bits ^ (ones * u64(rank))
+  zeros = (differences -% ones) & ~differences & (8 * ones)
+  first_zero = (zeros & (0 -% zeros)) >> 3
+  @bits ^= first_zero *% u64(first ^ rank)
+  first
 }
 
 pub fn sort<T: Any, E>(edit items: [T], before: fn(T, T) -> Bool fails E) fails E {
@@ -29,21 +44,5 @@ pub fn sort<T: Any, E>(edit items: [T], before: fn(T, T) -> Bool fails E) fails 
     order.insert(rank, next)
   }
 
-  arrange(edit items, order)
-}
-
-const unmoved: [Position; max_size] = [0, 1, 2, 3, 4, 5, 6, 7, 8, 9, 10, 11, 12, 13, 14, 15]
-
-// Puts the items in this order, with one swap for each.
-inline fn arrange<T: Any>(edit items: [T], order: Order) {
-  // For the items that aren't placed yet: where each is now, by its first position, and the
-  // reverse.
-  var now_at = unmoved, came_from = unmoved
-  for rank in 0..items.size - 1 {
-    at = now_at[order.get(rank)]
-    items.swap(rank, at)
-    displaced = came_from[rank]
-    now_at[displaced] = at
-    came_from[at] = displaced
-  }
+  for rank in 0..items.size - 1 { items.swap(rank, order.pop_for_swap(rank)) }
 }
