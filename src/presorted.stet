@@ -12,6 +12,12 @@ const sample_size = 8
 // How many items ahead a pass prefetches. A prefetch that's out of range does no harm.
 const lookahead = 96
 
+// Once a run is long, it's checked a window at a time, each as several streams.
+const streams = 8
+const stream_size = 1024
+const window = streams * stream_size
+const long_run = 4 * window
+
 // How many strays a range may have among the first `seen` of its items. The limit starts low, so
 // that little time goes on a range that only looked sorted.
 pub fn max_strays(size: Size, seen: Size) -> Int { 4 + size / 64 + seen / 8 }
@@ -98,10 +104,37 @@ fn move_strays_to_end<T: Any, E>(
 
 // Returns how many items at the front are in order.
 fn run_size<T: Any, E>(items: [T], before: fn(T, T) -> Bool fails E) -> Size fails E {
+  // A window that isn't in order is checked twice, so only a run that's long already uses them.
+  var size = short_run_size(items.first_items(long_run), before)
+  if size < long_run { return size }
+
+  while size + window <= items.size and is_in_order(items[size - 1..size + window], before) {
+    size += window
+  }
+
+  size - 1 + short_run_size(items[size - 1..], before)
+}
+
+fn short_run_size<T: Any, E>(items: [T], before: fn(T, T) -> Bool fails E) -> Size fails E {
   for next in 1..items.size {
     items.prefetch(next + lookahead)
     if before(items[next], items[next - 1]) { return next }
   }
 
   items.size
+}
+
+// Goes through several stretches side by side, which fetches more from memory at once. Unlike a
+// prefetch, that also speeds up whatever the comparison looks up.
+fn is_in_order<T: Any, E>(items: [T], before: fn(T, T) -> Bool fails E) -> Bool fails E {
+  require items.size == window + 1
+
+  for at in 0..stream_size {
+    for stream in 0..streams {
+      next = stream * stream_size + at + 1
+      if before(items[next], items[next - 1]) { return false }
+    }
+  }
+
+  true
 }

@@ -33,3 +33,16 @@ test "a reversed range is finished wherever two neighbors have changed places" {
     expect is_sorted_from(items, keys)
   }
 }
+
+test "a long run's end is found at the edges of its windows and their streams" {
+  var keys = List.filled_by(long_run + 2 * window + 50, i => i)
+  expect run_size(keys, (a, b) => a < b) == keys.size
+
+  for edge in [0, stream_size, window - stream_size, window, 2 * window] {
+    for end in long_run + edge - 1..=long_run + edge + 1 {
+      keys[end] = -1
+      expect run_size(keys, (a, b) => a < b) == end
+      keys[end] = end
+    }
+  }
+}
