@@ -26,6 +26,7 @@ pub fn partition<T: Any, E>(
   // Its caller recurses, and mustn't keep the table of blocks on the stack.
   hint.no_inline()
 
+  // allow(may-not-terminate): the sample, the loose items, strays and each bucket are all shorter than the range that they came from, and a split into buckets costs at least one of its chances.
   chosen = splitters.choose(edit items, before)
   var dealt = Blocks { size: blocks.size_for(items.size) }
   items.edit_split(items.size - chosen.count(), (edit others, pivots) => {

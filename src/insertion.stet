@@ -29,7 +29,7 @@ fn Order.pop_for_swap(edit self, rank: Position) -> Position {
   differences = @bits ^ (ones * u64(rank))
   zeros = (differences -% ones) & ~differences & (8 * ones)
   first_zero = (zeros & (0 -% zeros)) >> 3
-  @bits ^= first_zero *% u64(first ^ rank)
+  @bits ^= first_zero * u64(first ^ rank)
   first
 }
 

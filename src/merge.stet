@@ -10,16 +10,21 @@ const lookahead = 64
 // Merges the sorted strays in items[kept..] into the sorted run before them.
 pub fn merge<T: Any, E>(edit items: [T], kept: Size, before: fn(T, T) -> Bool fails E) fails E {
   require kept <= items.size
+  decreases items.size - kept
 
   // What's left to merge is items[..start], and the `count` strays after it.
   var start = kept, count = items.size - kept
   while start > 0 and count > 0 {
+    invariant count <= items.size - kept
+
     end = start + count
     staying = group_size(count, end)
     moving = if staying == 1 { count } else { count - staying }
     last = start + moving - 1
     stop = items[..start].partition_point(item => not before(items[last], item))
     roll_to_front(edit items[stop..last + 1], moving)
+
+    // allow(deep-input): a group is at most half of the strays.
     if staying > 1 { merge(edit items[stop + moving..end], start - stop, before) }
     (start, count) = (stop, count - staying)
   }
@@ -29,6 +34,7 @@ pub fn merge<T: Any, E>(edit items: [T], kept: Size, before: fn(T, T) -> Bool fa
 // costs a swap for every stray, so there can be about size / count stops for the price of a pass.
 fn group_size(count: Size, size: Size) -> Size {
   require 0 < count <= size
+  claim result == 1 or 1 < result < count
 
   affordable_stops = 2 * (size / count)
   if count <= affordable_stops { 1 } else { count / max(2, min(affordable_stops, count.isqrt())) }

@@ -34,7 +34,7 @@ pub fn try_finish<T: Any, E>(edit items: [T], before: fn(T, T) -> Bool fails E) 
   }
 
   kept = move_strays_to_end(edit items, checked, before) else return false
-  quicksort.sort(edit items[kept..], before)
+  quicksort.sort_without_buckets(edit items[kept..], before)
   merge.merge(edit items, kept, before)
   true
 }

@@ -6,16 +6,16 @@ import ./heapsort
 import ./insertion
 import ./partition { Split, partition }
 import ./pivot
-import ./splitters { max_buckets }
 import ./presorted
+import ./splitters { max_buckets }
 
 pub fn sort<T: Any, E>(edit items: [T], before: fn(T, T) -> Bool fails E) fails E {
   whole = Range { start: 0, end: items.size, chances: items.size.bit_width() }
   sort_range(edit items, whole, before)
 }
 
-// For the sorts that a split into buckets makes on its way, so that there's only ever one set of
-// its tables on the stack.
+// For the sorts that a sort makes on its way, of a sample, of loose items or of strays. With these,
+// there's never more than one table of blocks on the stack.
 pub fn sort_without_buckets<T: Any, E>(edit items: [T], before: fn(T, T) -> Bool fails E) fails E {
   whole = Range {
     start: 0,
