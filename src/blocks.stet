@@ -51,12 +51,15 @@ pub simd fn Blocks.deal<T: Any, E>(
       edit buckets,
       before,
     )
-    for i, bucket in buckets {
+
+    // With a fixed count this loop would be unrolled, to 60 KB of code for each comparison.
+    for i in start..min(start + batch_size, items.size) {
+      bucket = buckets[i - start]
       if bucket == skipped { continue }
 
       at = heads[bucket]
       items.prefetch(at + 1)
-      items.swap(start + i, at)
+      items.swap(i, at)
       heads[bucket] = at + 1
       if (at + 1) & (size - 1) == 0 {
         @labels[at >> size.trailing_zeros()] = u16(bucket)
