@@ -4,6 +4,9 @@
 - Does "no input may cost more than order n log n" cover an inconsistent comparison? We assume that
   it does, since a comparison written with `<=`, or a column with a NaN in it, shouldn't freeze the
   simulator.
+- May a partition have more than one pivot? We assume so, since pivot selection is the builder's
+  choice. A range of 65,536 items or more is split around up to 1,023 at once, still in blocks and
+  without branching on the comparisons. Shorter ranges get the two-way split that the spec describes.
 
 ## Rules that must always hold
 1. No entry is lost, repeated or changed, whatever the comparison answers, and even if it fails.

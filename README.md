@@ -30,7 +30,8 @@ before `b`, so compare with `<`, or with `>` for the largest first.
 
 - Items that tie may change places, but the same input always gives the same result. To break ties,
   compare tuples, as in `(a.minutes, a.number) < (b.minutes, b.number)`.
-- Items are only swapped, so they needn't be copyable, and nothing is allocated.
+- Items are only swapped, so they needn't be copyable, and nothing is allocated. A sort of 65,536
+  items or more takes about 90 KB of stack, and a shorter one a few KB.
 - If `before` is inconsistent (as `<` is on floats with a NaN among them), the order means nothing,
   but every item is still there, and the cost is still order n log n.
 - If `before` fails, say to cancel a sort, `sort` fails with it. Every item is still there, in some
@@ -49,41 +50,66 @@ demo/columns.stet is the part to copy.
 | When | It | In src/ |
 |-|-|-|
 | A range has up to 16 items | Uses an insertion sort that doesn't branch on comparisons | insertion.stet |
-| A range looks sorted, either way | Finishes it in one pass, merging in up to about √n strays | presorted.stet |
-| It needs a pivot | Takes a median of medians of about √n items | pivot.stet |
-| It splits a range | Notes misplaced items in blocks of 128 without branching, then swaps them | partition.stet |
+| A range looks sorted, either way | Finishes it in one pass, and takes out any strays, up to about a seventh of it | presorted.stet |
+| There were strays | Sorts them, and merges them back in groups | merge.stet |
+| A range has 65,536 items or more | Splits it around up to 1,023 pivots at once, so that it's fetched from memory less often | buckets.stet, splitters.stet, blocks.stet |
+| Most items tie with those pivots | Sets all their ties aside in that one split | buckets.stet |
+| A shorter range needs a pivot | Takes a median of medians of about √n items | pivot.stet |
+| It splits a range in two | Notes misplaced items in blocks of 64 without branching, then swaps them | partition.stet |
 | A pivot ties with the one before | Sets aside all the items with that key | quicksort.stet |
 | A side gets under an eighth | Shuffles the items that the next pivots come from | pivot.stet |
-| That has happened log2 n times | Falls back on heapsort | heapsort.stet |
+| That has happened log2 n times, counting a split into 2^k buckets as k | Falls back on heapsort | heapsort.stet |
 
 ## Speed
 
 These are milliseconds for a million items, on one core of a 2 GHz Xeon. A logbook entry is 88 bytes.
 
+In a sitting, each click sorts what the one before left. Row numbers are sorted by a comparison that
+looks each one up in the logbook.
+
+| A click on | Entries | Row numbers |
+|-|-:|-:|
+| Date, already in order | 4 | 4 |
+| Aircraft, of six types | 13 | 11 |
+| Route, which is text | 81 | 102 |
+| Minutes | 21 | 21 |
+| Flight number | 46 | 45 |
+| Miles | 28 | 28 |
+| Miles again, downward | 4 | 7 |
+| Aircraft and then date | 63 | 75 |
+| Date, after that | 39 | 44 |
+| Date, with 10 late entries at the end | 8 | 9 |
+| Date, with 5,000 | 15 | 15 |
+
+Here each sort gets a fresh copy of its items, which makes the logbook's times longer.
+
 | | pdqsort | Stet's `sort_unstable` | Stet's `sort_with`, which allocates |
 |-|-:|-:|-:|
-| Logbook by date, already in order | 18 | 18 | 18 |
-| Logbook by date, after another column | 140 | 175 | 286 |
-| Logbook by aircraft, of six types | 43 | 65 | 87 |
-| Logbook by miles | 126 | 164 | 218 |
-| Logbook by route, which is text | 216 | 251 | 397 |
-| Ints, shuffled | 40 | 32 | 27 |
-| Ints, descending with ties | 2 | 31 | 16 |
-| Ints, built to defeat pdqsort | 80 | 29 | 16 |
+| Logbook by date, already in order | 10 | 13 | 12 |
+| Logbook by date, after another column | 61 | 97 | 158 |
+| Logbook by aircraft | 23 | 40 | 51 |
+| Logbook by miles | 47 | 87 | 114 |
+| Logbook by route | 93 | 120 | 252 |
+| Ints, shuffled | 23 | 23 | 17 |
+| Ints, of two values | 4 | 2 | 5 |
+| Ints, descending with ties | 0.4 | 20 | 10 |
+| Ints, built to defeat pdqsort | 64 | 22 | 10 |
 
-For bare numbers in no order, Stet's own sorts are faster. To get the full table on your machine:
+For bare numbers in no order, Stet's own sorts are as fast or faster. Each comparison that a program
+sorts by adds about 60 KB of code. To get the full tables on your machine:
 
-    stet build bench/main.stet -o tmp/bench
-    tmp/bench
+    stet build bench/sitting.stet -o tmp/sitting && tmp/sitting
+    stet build bench/main.stet -o tmp/bench && tmp/bench
 
 ## What's checked
 
-Nothing about the result or the cost is proved yet. These are tested:
+Nothing about the result or the cost is proved yet, nor that the sort ends. These are tested:
 
 - **No item is lost, repeated or changed,** with sound comparisons, five kinds of inconsistent one,
   and ones that fail partway. It's also a `tested claim` on `sort`, which is tried on short lists.
 - **The keys come out as a slow sort gives them,** for every list of up to five keys, generated
-  lists, and 14 patterns of up to 1,200 keys. A million keys are compared with Stet's own sort.
+  lists, and 14 patterns of up to 1,200 keys. Longer lists, which are split into buckets, are
+  compared with Stet's own sort, up to three million keys.
 - **The cost,** counted in comparisons. Sorted keys take one pass, and eight different values take
   about five at most. Keys from an adversary that watches the sort stay under 3 n log2 n, and
   inconsistent comparisons under 4 n log2 n.
