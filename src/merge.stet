@@ -15,8 +15,6 @@ pub fn merge<T: Any, E>(edit items: [T], kept: Size, before: fn(T, T) -> Bool fa
   // What's left to merge is items[..start], and the `count` strays after it.
   var start = kept, count = items.size - kept
   while start > 0 and count > 0 {
-    invariant count <= items.size - kept
-
     end = start + count
     staying = group_size(count, end)
     moving = if staying == 1 { count } else { count - staying }

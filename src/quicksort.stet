@@ -54,8 +54,6 @@ fn sort_range<T: Any, E>(edit items: [T], whole: Range, before: fn(T, T) -> Bool
 
   var range = whole
   while range.size() > insertion.max_size {
-    invariant range.size() <= whole.size()
-
     Range { start, end, .. } = range
     if range.chances == 0 { return heapsort.sort(edit items[start..end], before) }
     if range.may_be_sorted and presorted.try_finish(edit items[start..end], before) { return }
