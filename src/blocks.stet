@@ -27,7 +27,7 @@ pub fn size_for(count: Size) -> Size { max(min_size, 1 << (count / max_blocks).b
 // There's no spare memory for the buckets' open blocks, so the first items make room: they're never
 // dealt, and each item that is dealt changes places with one of them. That leaves a stretch of
 // loose items behind the reader, which new blocks are cut from.
-pub simd fn Blocks.deal<T: Any, E>(
+pub fn Blocks.deal<T: Any, E>(
   edit self,
   edit items: [T],
   pivots: [T],
@@ -52,7 +52,7 @@ pub simd fn Blocks.deal<T: Any, E>(
       before,
     )
 
-    // With a fixed count this loop would be unrolled, to 60 KB of code for each comparison.
+    // With a fixed count this loop would be unrolled, to tens of KB of code for each comparison.
     for i in start..min(start + batch_size, items.size) {
       bucket = buckets[i - start]
       if bucket == skipped { continue }

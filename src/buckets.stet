@@ -10,7 +10,6 @@
 //
 // If most items tie with a pivot, only those are dealt, and step 3 then finishes the sort.
 
-import hint
 import ./blocks { Blocks }
 import ./merge
 import ./quicksort
@@ -18,15 +17,15 @@ import ./splitters { Splitters, max_buckets }
 
 // If the pivots that it returns `are_common`, the items are now sorted. Otherwise it has written
 // where each bucket starts. All but the first have their pivot just before them.
+//
+// It leaves the buckets to its caller, so that the table of blocks is off the stack by then.
 pub fn partition<T: Any, E>(
   edit items: [T],
   edit starts: [Size; max_buckets],
   before: fn(T, T) -> Bool fails E,
 ) -> Splitters fails E {
-  // Its caller recurses, and mustn't keep the table of blocks on the stack.
-  hint.no_inline()
-
-  // allow(may-not-terminate): the sample, the loose items, strays and each bucket are all shorter than the range that they came from, and a split into buckets costs at least one of its chances.
+  // allow(may-not-terminate): the sample, the loose items, strays and each bucket are all shorter
+  // than the range that they came from, and a split into buckets costs at least one of its chances.
   chosen = splitters.choose(edit items, before)
   var dealt = Blocks { size: blocks.size_for(items.size) }
   items.edit_split(items.size - chosen.count(), (edit others, pivots) => {

@@ -1,6 +1,5 @@
 // The quicksort's main loop, which decides what to do with each range.
 
-import hint
 import ./buckets
 import ./heapsort
 import ./insertion
@@ -98,12 +97,10 @@ fn sort_range<T: Any, E>(edit items: [T], whole: Range, before: fn(T, T) -> Bool
   insertion.sort(edit items[range.start..range.end], before)
 }
 
-// Does the work of several levels of splits at once, and then sorts each bucket. It isn't inlined,
-// so that short ranges don't have its table in their frames.
+// Does the work of several levels of splits at once, and then sorts each bucket. It's a function of
+// its own, so that short ranges don't have its table in their frames.
 fn sort_by_buckets<T: Any, E>(edit items: [T], range: Range, before: fn(T, T) -> Bool fails E)
     fails E {
-  hint.no_inline()
-
   var starts: [Size; max_buckets] = [0; max_buckets]
   chosen = buckets.partition(edit items[range.start..range.end], edit starts, before)
   if chosen.are_common { return }

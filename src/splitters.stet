@@ -1,6 +1,5 @@
 // Chooses the pivots that split a long range into buckets, and finds each item's bucket.
 
-import hint
 import random
 import ./quicksort
 
@@ -105,8 +104,6 @@ pub fn note_buckets<T: Any, E>(
   before: fn(T, T) -> Bool fails E,
 ) fails E {
   require batch.size == batch_size, pivots.size >= 1
-
-  hint.no_inline()
 
   var step = (pivots.size + 1) / 2
   middle = pivots[step - 1]
