@@ -40,9 +40,10 @@ before `b`, so compare with `<`, or with `>` for the largest first.
 ## The demo
 
 It makes up a million flights, and clicks the headings that you name, or else each in turn.
-demo/columns.stet is the part to copy.
+programs/demo/columns.stet is the part to copy. The programs are a project of their own, and
+programs/stet.sh runs `stet` there with this package added.
 
-    stet build demo/main.stet -o tmp/demo
+    programs/stet.sh build demo/main.stet -o "$PWD/tmp/demo"
     tmp/demo aircraft miles miles date
 
 ## How it works
@@ -98,8 +99,8 @@ Here each sort gets a fresh copy of its items, which makes the logbook's times l
 For bare numbers in no order, Stet's own sorts are as fast or faster. Each comparison that a program
 sorts by adds about 60 KB of code. To get the full tables on your machine:
 
-    stet build bench/sitting.stet -o tmp/sitting && tmp/sitting
-    stet build bench/main.stet -o tmp/bench && tmp/bench
+    programs/stet.sh build bench/sitting.stet -o "$PWD/tmp/sitting" && tmp/sitting
+    programs/stet.sh build bench/main.stet -o "$PWD/tmp/bench" && tmp/bench
 
 ## What's checked
 

@@ -1,7 +1,7 @@
 // Sorts a million keys of every shape, and a million logbook entries by every column.
 //
 // The limits are on comparisons and not on time, so that a busy machine can't fail them.
-import pdqsort
+import local/pdqsort
 import random
 import /demo/columns { Column }
 import /demo/logbook

@@ -1,5 +1,5 @@
 // Times a million items of each shape, and the demo's logbook, beside Stet's own two sorts.
-import pdqsort
+import local/pdqsort
 import sorted
 import unicode
 import /demo/logbook

@@ -1,5 +1,5 @@
 // What a click on each of the logbook's headings does.
-import pdqsort
+import local/pdqsort
 import ./logbook { Entry }
 
 pub type Column = number | date | aircraft | route | minutes | miles | landing

@@ -1,6 +1,6 @@
 // Times a long sitting of clicks on the logbook's headings. Each click sorts what the one before
 // left, first as whole entries and then as row numbers. A million shuffled Ints come last.
-import pdqsort
+import local/pdqsort
 import random
 import unicode
 import /demo/logbook { Entry }
