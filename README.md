@@ -104,10 +104,11 @@ sorts by adds about 60 KB of code. To get the full tables on your machine:
 
 ## What's checked
 
-Nothing about the result or the cost is proved yet, nor that the sort ends. These are tested:
+It's proved that no item is lost, repeated or changed, whatever the comparison answers and even if
+it fails. These are tested:
 
 - **No item is lost, repeated or changed,** with sound comparisons, five kinds of inconsistent one,
-  and ones that fail partway. It's also a `tested claim` on `sort`, which is tried on short lists.
+  and ones that fail partway.
 - **The keys come out as a slow sort gives them,** for every list of up to five keys, generated
   lists, and 14 patterns of up to 1,200 keys. Longer lists, which are split into buckets, are
   compared with Stet's own sort, up to three million keys.

@@ -15,7 +15,7 @@ import ./src/quicksort
 //
 // If `before` is inconsistent, or fails, the items are left in some order, and all are still there.
 pub fn sort<T: Any, E>(edit items: [T], before: fn(T, T) -> Bool fails E) fails E {
-  tested claim is_permutation(items, old items)
+  claim is_permutation(items, old items)
 
   quicksort.sort(edit items, before)
 }

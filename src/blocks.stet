@@ -34,6 +34,8 @@ pub fn Blocks.deal<T: Any, E>(
   ties_only: Bool,
   before: fn(T, T) -> Bool fails E,
 ) fails E {
+  claim is_permutation(items, old items)
+
   size = @size
   count = pivots.size + 1
 
@@ -76,6 +78,8 @@ pub fn Blocks.deal<T: Any, E>(
 
 // Swaps the open blocks that are among the full ones with the last of those.
 fn Blocks.close_gaps<T: Any>(edit self, edit items: [T]) {
+  claim is_permutation(items, old items)
+
   var last = items.size / @size
   for block in 0..@full {
     if @labels[block] != no_bucket { continue }
@@ -90,6 +94,8 @@ fn Blocks.close_gaps<T: Any>(edit self, edit items: [T]) {
 // Moves each bucket's full blocks in among the loose items, which stay in order. `starts` says how
 // many of those go before each bucket's blocks, and is changed to where the blocks then start.
 pub fn Blocks.insert<T: Any>(edit self, edit items: [T], edit starts: [Size]) {
+  claim is_permutation(items, old items)
+
   size = @size
   var counts = [u16(0); max_buckets], next = [u16(0); max_buckets]
   for bucket in @labels[..@full] { counts[bucket] += 1 }
@@ -125,6 +131,8 @@ pub fn Blocks.insert<T: Any>(edit self, edit items: [T], edit starts: [Size]) {
 }
 
 fn Blocks.move_to_labels<T: Any>(edit self, edit items: [T]) {
+  claim is_permutation(items, old items)
+
   size = @size
   for block in 0..items.size / size {
     while @labels[block] != block {

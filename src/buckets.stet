@@ -24,6 +24,8 @@ pub fn partition<T: Any, E>(
   edit starts: [Size; max_buckets],
   before: fn(T, T) -> Bool fails E,
 ) -> Splitters fails E {
+  claim is_permutation(items, old items)
+
   // allow(may-not-terminate): the sample, the loose items, strays and each bucket are all shorter
   // than the range that they came from, and a split into buckets costs at least one of its chances.
   chosen = splitters.choose(edit items, before)
@@ -32,6 +34,7 @@ pub fn partition<T: Any, E>(
     dealt.deal(edit others, pivots, ties_only: chosen.are_common, before)
   })
 
+  prove is_permutation(items, old items)
   sort_loose(edit items[dealt.full * dealt.size..], edit starts[..chosen.buckets()], before)
   dealt.insert(edit items, edit starts[..chosen.buckets()])
   chosen
@@ -40,6 +43,8 @@ pub fn partition<T: Any, E>(
 // Sorts the loose items, which end with the pivots, and writes where each bucket starts among them.
 fn sort_loose<T: Any, E>(edit loose: [T], edit starts: [Size], before: fn(T, T) -> Bool fails E)
     fails E {
+  claim is_permutation(loose, old loose)
+
   first_pivot = loose.size - (starts.size - 1)
   quicksort.sort_without_buckets(edit loose[..first_pivot], before)
 

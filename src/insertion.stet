@@ -35,6 +35,7 @@ fn Order.pop_for_swap(edit self, rank: Position) -> Position {
 
 pub fn sort<T: Any, E>(edit items: [T], before: fn(T, T) -> Bool fails E) fails E {
   require items.size <= max_size
+  claim is_permutation(items, old items)
 
   // However inconsistent the answers are, each position is inserted once, so no item can be lost.
   var order = Order {}

@@ -11,6 +11,7 @@ const lookahead = 64
 pub fn merge<T: Any, E>(edit items: [T], kept: Size, before: fn(T, T) -> Bool fails E) fails E {
   require kept <= items.size
   decreases items.size - kept
+  claim is_permutation(items, old items)
 
   // What's left to merge is items[..start], and the `count` strays after it.
   var start = kept, count = items.size - kept
@@ -41,6 +42,7 @@ fn group_size(count: Size, size: Size) -> Size {
 // Moves the last `count` items to the front, in one pass over the others.
 fn roll_to_front<T: Any>(edit items: [T], count: Size) {
   require 0 < count <= items.size
+  claim is_permutation(items, old items)
 
   distance = items.size - count
   for at in reverse 0..distance {

@@ -23,6 +23,8 @@ pub data Split {
 //
 // It asks about each item exactly once, so answers that contradict each other can't confuse it.
 pub fn partition<T: Any, E>(edit items: [T], goes_left: fn(T) -> Bool fails E) -> Split fails E {
+  claim is_permutation(items, old items)
+
   // The items outside low..high are where they belong. The bits of `left` and `right` mark the
   // misplaced ones in the blocks at its two ends. A block without any hasn't been looked at yet.
   var low = 0, high = items.size, left: u64 = 0, right: u64 = 0

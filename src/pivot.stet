@@ -44,6 +44,7 @@ fn median_around<T: Any, E>(
 // pattern which led to one bad pivot is unlikely to lead to another.
 pub fn shuffle_sample<T: Any>(edit items: [T]) {
   require items.size >= parts_per_range
+  claim is_permutation(items, old items)
 
   // A fixed seed makes a sort repeatable. Data that's built to defeat it only gets heapsort.
   var rng = random.new(items.size)
@@ -52,6 +53,7 @@ pub fn shuffle_sample<T: Any>(edit items: [T]) {
 
 fn shuffle_around<T: Any>(edit items: [T], middle: Size, size: Size, edit rng: random.Rng) {
   decreases size
+  claim is_permutation(items, old items)
 
   part = size / parts_per_range
   for at in middles_of_parts(middle, part) {

@@ -26,6 +26,7 @@ pub fn max_strays(size: Size, seen: Size) -> Int { 4 + size / 64 + seen / 8 }
 // moved some.
 pub fn try_finish<T: Any, E>(edit items: [T], before: fn(T, T) -> Bool fails E) -> Bool fails E {
   require items.size >= 2 * sample_size
+  claim is_permutation(items, old items)
 
   var checked = 0
   if not sample_is_in_order(items, before) {
@@ -53,6 +54,8 @@ fn sample_is_in_order<T: Any, E>(items: [T], before: fn(T, T) -> Bool fails E) -
 // Reverses the items, and returns how many at each end are then known to be in order. Checking them
 // while they're in the cache saves a second pass over memory.
 fn reverse_and_check<T: Any, E>(edit items: [T], before: fn(T, T) -> Bool fails E) -> Size fails E {
+  claim is_permutation(items, old items)
+
   half = items.size / 2
   for low in 0..half {
     high = items.size - 1 - low
@@ -77,6 +80,7 @@ fn move_strays_to_end<T: Any, E>(
   before: fn(T, T) -> Bool fails E,
 ) -> Size? fails E {
   require 2 * checked <= items.size
+  claim is_permutation(items, old items)
 
   // The run is items[..kept], and the strays so far are items[kept..next].
   var kept = checked, next = checked

@@ -9,6 +9,8 @@ import ./presorted
 import ./splitters { max_buckets }
 
 pub fn sort<T: Any, E>(edit items: [T], before: fn(T, T) -> Bool fails E) fails E {
+  claim is_permutation(items, old items)
+
   whole = Range { start: 0, end: items.size, chances: items.size.bit_width() }
   sort_range(edit items, whole, before)
 }
@@ -16,6 +18,8 @@ pub fn sort<T: Any, E>(edit items: [T], before: fn(T, T) -> Bool fails E) fails 
 // For the sorts that a sort makes on its way, of a sample, of loose items or of strays. With these,
 // there's never more than one table of blocks on the stack.
 pub fn sort_without_buckets<T: Any, E>(edit items: [T], before: fn(T, T) -> Bool fails E) fails E {
+  claim is_permutation(items, old items)
+
   whole = Range {
     start: 0,
     end: items.size,
@@ -50,9 +54,12 @@ fn Range.size(self) -> Int { @end - @start }
 
 fn sort_range<T: Any, E>(edit items: [T], whole: Range, before: fn(T, T) -> Bool fails E) fails E {
   decreases whole.size()
+  claim is_permutation(items, old items)
 
   var range = whole
   while range.size() > insertion.max_size {
+    invariant is_permutation(items, old items)
+
     Range { start, end, .. } = range
     if range.chances == 0 { return heapsort.sort(edit items[start..end], before) }
     if range.may_be_sorted and presorted.try_finish(edit items[start..end], before) { return }
@@ -82,6 +89,8 @@ fn sort_range<T: Any, E>(edit items: [T], whole: Range, before: fn(T, T) -> Bool
 
     if is_lopsided {
       for side in [left, right] {
+        invariant is_permutation(items, old items)
+
         if side.size() > insertion.max_size {
           pivot.shuffle_sample(edit items[side.start..side.end])
         }
@@ -101,6 +110,8 @@ fn sort_range<T: Any, E>(edit items: [T], whole: Range, before: fn(T, T) -> Bool
 // its own, so that short ranges don't have its table in their frames.
 fn sort_by_buckets<T: Any, E>(edit items: [T], range: Range, before: fn(T, T) -> Bool fails E)
     fails E {
+  claim is_permutation(items, old items)
+
   var starts: [Size; max_buckets] = [0; max_buckets]
   chosen = buckets.partition(edit items[range.start..range.end], edit starts, before)
   if chosen.are_common { return }
@@ -120,6 +131,8 @@ fn sort_by_buckets<T: Any, E>(edit items: [T], range: Range, before: fn(T, T) ->
 // come before it end up on its left, and the rest on its right.
 fn split_around_first<T: Any, E>(edit items: [T], before: fn(T, T) -> Bool fails E) -> Split
     fails E {
+  claim is_permutation(items, old items)
+
   split = items.edit_item(0, (_, first, edit rest) => {
     partition(edit rest, item => before(item, first))
   })
@@ -132,6 +145,8 @@ fn split_around_first<T: Any, E>(edit items: [T], before: fn(T, T) -> Bool fails
 // returns how many they are.
 fn gather_ties_with_first<T: Any, E>(edit items: [T], before: fn(T, T) -> Bool fails E) -> Size
     fails E {
+  claim is_permutation(items, old items)
+
   split = items.edit_item(0, (_, first, edit rest) => {
     partition(edit rest, item => not before(first, item))
   })
