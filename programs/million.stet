@@ -1,8 +1,8 @@
 // Sorts a million keys of every shape, and a million logbook entries by every column.
 //
 // The limits are on comparisons and not on time, so that a busy machine can't fail them.
-import local/pdqsort
 import random
+import local/pdqsort
 import /demo/columns { Column }
 import /demo/logbook
 import /tests/adversary

@@ -1,7 +1,7 @@
 // Times a million items of each shape, and the demo's logbook, beside Stet's own two sorts.
-import local/pdqsort
 import sorted
 import unicode
+import local/pdqsort
 import /demo/logbook
 import /tests/adversary
 import /tests/shapes { Shape }

@@ -1,8 +1,8 @@
 // Times a long sitting of clicks on the logbook's headings. Each click sorts what the one before
 // left, first as whole entries and then as row numbers. A million shuffled Ints come last.
-import local/pdqsort
 import random
 import unicode
+import local/pdqsort
 import /demo/logbook { Entry }
 
 const size = 1_000_000
