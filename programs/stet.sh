@@ -15,7 +15,8 @@ cd "$copy"
 cp -R "$package/programs/." .
 mkdir tests
 cp "$package/tests/shapes.stet" tests
-sed 's|^import pdqsort|import local/pdqsort|' "$package/tests/adversary.stet" > tests/adversary.stet
+sed 's|^import pdqsort|import local/pdqsort|' "$package/tests/adversary.tests" \
+  > tests/adversary.stet
 
 stet add "$package" local/pdqsort
 stet "$@"

@@ -2,6 +2,8 @@
 
 pub fn sort<T: Any, E>(edit items: [T], before: fn(T, T) -> Bool fails E) fails E {
   claim is_permutation(items, old items)
+  claim never panics
+  claim terminates
 
   for root in reverse 0..items.size / 2 { sift_down(edit items, root, before) }
 

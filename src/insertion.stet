@@ -11,7 +11,20 @@ type Order { bits: u64 = 0 }
 
 type Position = Int where 0 <= it < max_size
 
+spec fn Order.at(self, rank: Position) -> Int { Int((@bits >> (4 * rank)) & 15) }
+
 fn Order.insert(edit self, rank: Position, position: Position) {
+  claim every k in 0..max_size {
+    @at(k)
+      == if k < rank {
+        (old self).at(k)
+      } else if k == rank {
+        position
+      } else {
+        (old self).at(k - 1)
+      }
+  }
+
   later = @bits & (u64.max_value() <<% (4 * rank))
   @bits = (@bits ^ later) | (u64(position) << (4 * rank)) | (later <<% 4)
 }
@@ -22,6 +35,11 @@ const ones: u64 = 0x1111_1111_1111_1111
 // Takes out the first position and returns it. Its item is about to change places with the one at
 // `rank`, so the order's entry for that one is changed to match.
 fn Order.pop_for_swap(edit self, rank: Position) -> Position {
+  claim result == (old self).at(0)
+  claim every k in 0..max_size {
+    @at(k) == result or @at(k) == if k < 15 { (old self).at(k + 1) } else { 0 }
+  }
+
   first = Int(@bits & 15)
   @bits >>= 4
 
@@ -36,14 +54,22 @@ fn Order.pop_for_swap(edit self, rank: Position) -> Position {
 pub fn sort<T: Any, E>(edit items: [T], before: fn(T, T) -> Bool fails E) fails E {
   require items.size <= max_size
   claim is_permutation(items, old items)
+  claim never panics
+  claim terminates
 
   // However inconsistent the answers are, each position is inserted once, so no item can be lost.
   var order = Order {}
   for next in 1..items.size {
+    invariant every k in 0..max_size { order.at(k) < next }
+
     var rank = next
     for earlier in 0..next { rank -= Int(before(items[next], items[earlier])) }
     order.insert(rank, next)
   }
 
-  for rank in 0..items.size - 1 { items.swap(rank, order.pop_for_swap(rank)) }
+  for rank in 0..items.size - 1 {
+    invariant every k in 0..max_size { order.at(k) < max(1, items.size) }
+
+    items.swap(rank, order.pop_for_swap(rank))
+  }
 }

@@ -12,6 +12,8 @@ pub fn merge<T: Any, E>(edit items: [T], kept: Size, before: fn(T, T) -> Bool fa
   require kept <= items.size
   decreases items.size - kept
   claim is_permutation(items, old items)
+  claim never panics except ["deep recursion"]
+  claim terminates
 
   // What's left to merge is items[..start], and the `count` strays after it.
   var start = kept, count = items.size - kept

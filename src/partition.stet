@@ -5,6 +5,8 @@
 // we swap those in pairs. A block's notes are the bits of one word, so they stay in a register, and
 // counting them says where the last block's boundary will be.
 
+part proofs/partition
+
 import masks { clear_first_set_bit, first_set_bit }
 
 const block_size = 64
@@ -24,6 +26,9 @@ pub data Split {
 // It asks about each item exactly once, so answers that contradict each other can't confuse it.
 pub fn partition<T: Any, E>(edit items: [T], goes_left: fn(T) -> Bool fails E) -> Split fails E {
   claim is_permutation(items, old items)
+  claim if succeeds { result.boundary <= items.size }
+  claim never panics
+  claim terminates
 
   // The items outside low..high are where they belong. The bits of `left` and `right` mark the
   // misplaced ones in the blocks at its two ends. A block without any hasn't been looked at yet.
@@ -31,6 +36,11 @@ pub fn partition<T: Any, E>(edit items: [T], goes_left: fn(T) -> Bool fails E) -
   var crossings = 0
 
   while high - low >= 2 * block_size {
+    invariant 0 <= low <= high <= items.size
+    invariant (left == 0 and right == 0) or ((left == 0 or right == 0) and high - low >= block_size)
+    invariant 0 <= crossings <= items.size - (high - low)
+    decreases high - low
+
     if left == 0 { left = ~note(items[low..low + block_size], goes_left) }
     if right == 0 { right = note(items[high - block_size..high], goes_left) }
     crossings += swap_pairs(edit items, low, edit left, high - block_size, edit right)
@@ -52,20 +62,41 @@ pub fn partition<T: Any, E>(edit items: [T], goes_left: fn(T) -> Bool fails E) -
     right = note(items[low..high], goes_left)
   }
 
-  // One block remains, and its own misplaced items change places.
+  prove 0 <= high - low <= block_size, fits(left, high - low), fits(right, high - low)
   lefts = if left == 0 { right } else { left ^ first_bits(high - low) }
+  last = split_block(edit items, low, high - low, lefts)
+  Split { boundary: last.boundary, crossings: crossings + last.crossings }
+}
+
+// In the one block that remains, the misplaced items change places with each other. `lefts` marks
+// those that belong on the left.
+inline fn split_block<T: Any>(edit items: [T], start: Size, size: Count, lefts: u64) -> Split {
+  proved require start + size <= items.size, fits(lefts, size)
+  claim is_permutation(items, old items)
+  claim start <= result.boundary <= start + size, result.crossings <= block_size
+  claim never panics
+
   count = lefts.count_ones()
-  (left, right) = (first_bits(count) & ~lefts, lefts & ~first_bits(count))
-  crossings += swap_pairs(edit items, low, edit left, low, edit right)
-  Split { boundary: low + count, crossings }
+  var left = first_bits(count) & ~lefts, right = lefts & ~first_bits(count)
+  proof misplaced_ones_pair_up(lefts, size)
+  Split {
+    boundary: start + count,
+    crossings: swap_pairs(edit items, start, edit left, start, edit right),
+  }
 }
 
 // Returns a bit for each item, which is set if it belongs on the left.
 inline fn note<T: Any, E>(block: [T], goes_left: fn(T) -> Bool fails E) -> u64 fails E {
   require block.size <= block_size
+  claim if succeeds { fits(result, block.size) }
 
   var bits: u64 = 0
-  for i in 0..block.size { bits |= u64(Int(goes_left(block[i]))) << i }
+  for i in 0..block.size {
+    invariant fits(bits, i)
+
+    bits |= u64(Int(goes_left(block[i]))) << i
+  }
+
   bits
 }
 
@@ -77,8 +108,23 @@ inline fn swap_pairs<T: Any>(
   high: Size,
   edit right: u64,
 ) -> Count {
+  proved require fits(left, items.size - low), fits(right, items.size - high)
+  claim is_permutation(items, old items)
+  claim left == 0 or right == 0
+  claim is_subset(left, old left), is_subset(right, old right)
+  claim never panics
+
   pairs = min(left.count_ones(), right.count_ones())
-  for _ in 0..pairs {
+  for _done in 0..pairs {
+    invariant left.count_ones() == (old left).count_ones() - _done
+    invariant right.count_ones() == (old right).count_ones() - _done
+    invariant is_subset(left, old left), is_subset(right, old right)
+
+    proof {
+      clearing_removes_one(left)
+      clearing_removes_one(right)
+    }
+
     items.swap(low + first_set_bit(left), high + first_set_bit(right))
     left = clear_first_set_bit(left)
     right = clear_first_set_bit(right)
@@ -88,5 +134,8 @@ inline fn swap_pairs<T: Any>(
 }
 
 fn first_bits(count: Count) -> u64 {
+  claim result.count_ones() == count
+  claim every k in 0..block_size { has_bit(result, k) == (k < count) }
+
   if count == 0 { 0 } else { u64.max_value() >> (64 - count) }
 }

@@ -12,6 +12,9 @@ const parts_per_range = 8
 // Returns the position of an item that's likely to be near the median.
 pub fn choose<T: Any, E>(items: [T], before: fn(T, T) -> Bool fails E) -> Size fails E {
   require items.size >= parts_per_range
+  claim if succeeds { result < items.size }
+  claim never panics except ["deep recursion"]
+  claim terminates
 
   median_around(items, items.size / 2, items.size, before)
 }
@@ -22,7 +25,9 @@ fn median_around<T: Any, E>(
   size: Size,
   before: fn(T, T) -> Bool fails E,
 ) -> Size fails E {
+  require size >= parts_per_range, size / 2 <= middle, middle + (size + 1) / 2 <= items.size
   decreases size
+  claim if succeeds { result < items.size }
 
   part = size / parts_per_range
   var [a, b, c] = middles_of_parts(middle, part)
@@ -45,6 +50,8 @@ fn median_around<T: Any, E>(
 pub fn shuffle_sample<T: Any>(edit items: [T]) {
   require items.size >= parts_per_range
   claim is_permutation(items, old items)
+  claim never panics except ["deep recursion"]
+  claim terminates
 
   // A fixed seed makes a sort repeatable. Data that's built to defeat it only gets heapsort.
   var rng = random.new(items.size)
@@ -52,6 +59,7 @@ pub fn shuffle_sample<T: Any>(edit items: [T]) {
 }
 
 fn shuffle_around<T: Any>(edit items: [T], middle: Size, size: Size, edit rng: random.Rng) {
+  require size >= parts_per_range, size / 2 <= middle, middle + (size + 1) / 2 <= items.size
   decreases size
   claim is_permutation(items, old items)
 
