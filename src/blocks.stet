@@ -1,15 +1,18 @@
 // Collects each bucket's items in blocks of one size, and then moves the blocks to their places.
 
+part proofs/blocks
+
 import ./splitters { batch_size, max_buckets }
 
 const min_size = 32
-const max_blocks = 1 << 15
-const no_bucket: u16 = 0xffff
+pub const max_blocks = 1 << 15
+pub const no_bucket: u16 = 0xffff
+
+pub type BlockSize = Size where it.is_power_of_two()
 
 // The blocks that a range is cut into.
 pub data Blocks {
-  // A power of two.
-  size: Size,
+  size: BlockSize,
 
   // How many blocks at the front have been filled. The items after them are loose.
   full: Size = 0,
@@ -19,7 +22,13 @@ pub data Blocks {
 }
 
 // The size of block for a range of this many items.
-pub fn size_for(count: Size) -> Size { max(min_size, 1 << (count / max_blocks).bit_width()) }
+pub fn size_for(count: Size) -> BlockSize {
+  claim count / result < max_blocks
+  claim result == min_size or result * max_blocks <= 2 * count
+
+  proof size_is_enough(count)
+  max(min_size, 1 << (count / max_blocks).bit_width())
+}
 
 // Fills blocks with one bucket's items each, and leaves them at the front. With `ties_only`, an
 // item that ties with no pivot stays loose.
@@ -34,18 +43,38 @@ pub fn Blocks.deal<T: Any, E>(
   ties_only: Bool,
   before: fn(T, T) -> Bool fails E,
 ) fails E {
+  require 0 < pivots.size < max_buckets
+  proved require (pivots.size + 1).is_power_of_two(), (pivots.size + 1) * @size <= items.size
+  proved require items.size / @size < max_blocks, every label in @labels { label == no_bucket }
   claim is_permutation(items, old items)
+  claim @size == old @size
+  claim if succeeds {
+    @has_labels_below(pivots.size + 1) and @full * @size <= items.size
+  }
+
+  claim never panics
+  claim terminates
 
   size = @size
   count = pivots.size + 1
 
   // The next place in each bucket's open block. The blocks so far end at `opened`.
   var heads: [Size; max_buckets] = [0; max_buckets], opened = count * size
-  for bucket in 0..count { heads[bucket] = bucket * size }
+  for bucket in 0..count {
+    invariant every b in 0..max_buckets {
+      heads[b] == if b < bucket { b * size } else { 0 }
+    }
 
+    heads[bucket] = bucket * size
+  }
+
+  proof dealing_starts(@labels, heads, count, size)
   skipped = if ties_only { 0 } else { -1 }
   var buckets = [0; batch_size]
   for start in count * size..=items.size - batch_size by batch_size {
+    invariant is_dealing(@labels, heads, opened, count, size)
+    invariant opened + in_open_blocks(heads, size) <= min(start, items.size)
+
     splitters.note_buckets(
       items[start..start + batch_size],
       pivots,
@@ -56,9 +85,13 @@ pub fn Blocks.deal<T: Any, E>(
 
     // With a fixed count this loop would be unrolled, to tens of KB of code for each comparison.
     for i in start..min(start + batch_size, items.size) {
+      invariant is_dealing(@labels, heads, opened, count, size)
+      invariant opened + in_open_blocks(heads, size) <= i
+
       bucket = buckets[i - start]
       if bucket == skipped { continue }
 
+      proof dealing_goes_on(@labels, heads, opened, count, size, bucket, items.size)
       at = heads[bucket]
       items.prefetch(at + 1)
       items.swap(i, at)
@@ -72,81 +105,228 @@ pub fn Blocks.deal<T: Any, E>(
     }
   }
 
+  prove is_dealing(@labels, heads, opened, count, size)
+  proof dealing_ends(@labels, heads, opened, count, size, items.size)
   @full = opened / size - count
   @close_gaps(edit items[..opened])
 }
 
 // Swaps the open blocks that are among the full ones with the last of those.
 fn Blocks.close_gaps<T: Any>(edit self, edit items: [T]) {
+  proved require items.size / @size < max_blocks
+  proved require full_among(@labels[..items.size / @size]) == @full
   claim is_permutation(items, old items)
+  claim @size == old @size, @full == old @full
+  claim is_permutation(@labels, old @labels), every k in 0..@full { @labels[k] != no_bucket }
+  claim never panics
+  claim terminates
 
   var last = items.size / @size
   for block in 0..@full {
+    invariant is_permutation(items, old items), is_permutation(@labels, old @labels)
+    invariant block <= last <= items.size / @size, full_among(@labels[block..last]) == @full - block
+    invariant every k in 0..block { @labels[k] != no_bucket }
+
     if @labels[block] != no_bucket { continue }
 
     last -= 1
-    while @labels[last] == no_bucket { last -= 1 }
-    swap_ranges(edit items, block * @size, last * @size, @size, next: (last - 1) * @size)
-    @labels.swap(block, last)
+    while @labels[last] == no_bucket {
+      invariant block < last < items.size / @size
+      invariant full_among(@labels[block + 1..last + 1]) == @full - block
+      decreases last
+
+      last -= 1
+    }
+
+    spec unswapped = @labels
+    @swap(edit items, block, last, next: last - 1)
+    prove @labels[block + 1..last] == unswapped[block + 1..last]
   }
 }
 
 // Moves each bucket's full blocks in among the loose items, which stay in order. `starts` says how
 // many of those go before each bucket's blocks, and is changed to where the blocks then start.
 pub fn Blocks.insert<T: Any>(edit self, edit items: [T], edit starts: [Size]) {
+  require 0 < starts.size <= max_buckets
+  proved require items.size / @size < max_blocks, @has_labels_below(starts.size)
+  proved require are_starts(starts, items.size - @full * @size)
   claim is_permutation(items, old items)
+  claim are_starts(starts, items.size)
+  claim never panics
+  claim terminates
 
   size = @size
-  var counts = [u16(0); max_buckets], next = [u16(0); max_buckets]
-  for bucket in @labels[..@full] { counts[bucket] += 1 }
+  spec owners = @labels[..@full]
+  proof blocks_before_rise(owners, starts.size)
+  proof blocks_fit(@full, starts[starts.size - 1], size, items.size)
 
-  // The loose items move in blocks too, so for now each start is rounded down to a whole block.
-  var full = 0, loose = 0
-  for bucket, start in starts {
-    while loose < start / size {
-      @labels[@full + loose] = u16(full + loose)
-      loose += 1
-    }
-
-    next[bucket] = u16(full + loose)
-    full += counts[bucket]
-  }
-
-  for edit label in @labels[..@full] {
-    bucket = label
-    label = next[bucket]
-    next[bucket] += 1
-  }
-
-  @move_to_labels(edit items[..(full + loose) * size])
+  var counts = [u16(0); max_buckets], ends = [u16(0); max_buckets]
+  moving = @label_with_places(starts, edit counts, edit ends)
+  @move_to_labels(edit items[..moving * size])
 
   // The rounding left a few loose items just after the blocks that they have to go before.
   for bucket in reverse 0..starts.size {
-    end = next[bucket] * size
+    invariant is_permutation(items, old items)
+    invariant every b in 0..bucket { starts[b] == (old starts)[b] }
+    invariant every b in bucket..starts.size {
+      starts[b] == (old starts)[b] + items_before(owners, b, size)
+    }
+
+    proof places_of_bucket(owners, bucket, starts[bucket], size)
+    end = ends[bucket] * size
     start = end - counts[bucket] * size
     overhang = starts[bucket] % size
     swap_ranges(edit items, start, end, overhang, next: start)
     starts[bucket] = start + overhang
   }
+
+  proof items_before_rise(owners, starts.size, size)
+}
+
+// Labels each block that has to move with its place, and returns how many those are. It writes how
+// many blocks each bucket has, and the place after its last.
+//
+// The loose items move in blocks too, so for now each start is rounded down to a whole block.
+fn Blocks.label_with_places(
+  edit self,
+  starts: [Size],
+  edit counts: [u16; max_buckets],
+  edit ends: [u16; max_buckets],
+) -> Size {
+  require 0 < starts.size <= max_buckets
+  proved require @has_labels_below(starts.size), every count in counts { count == 0 }
+  proved require are_starts(starts, starts[starts.size - 1])
+  proved require @full + starts[starts.size - 1] / @size < max_blocks
+  spec owners = (old @labels)[..old @full]
+  spec cuts = in_blocks(starts, old @size)
+  claim @size == old @size, @full == old @full, result == @full + starts[starts.size - 1] / @size
+  claim every b in 0..starts.size {
+    counts[b] == blocks_before(owners, b + 1) - blocks_before(owners, b)
+      and ends[b] == cuts[b] + blocks_before(owners, b + 1)
+  }
+
+  claim is_arrangement(@labels[..result])
+  claim never panics
+  claim terminates
+
+  size = @size
+  proof blocks_before_rise(owners, starts.size)
+  proof cuts_rise(starts, size)
+  for block in 0..@full {
+    invariant every b in 0..starts.size { counts[b] == blocks_of(owners[..block], b) }
+
+    proof one_more_block(owners, block, starts.size)
+    counts[@labels[block]] += 1
+  }
+
+  var full = 0, loose = 0
+  for bucket, start in starts {
+    invariant full == blocks_before(owners, bucket), loose == cuts[max(0, bucket - 1)]
+    invariant every b in 0..bucket { ends[b] == cuts[b] + blocks_before(owners, b) }
+    invariant every k in 0..@full { @labels[k] == owners[k] }
+    invariant are_loose_places(@labels, @full, loose, full + loose, owners, cuts)
+
+    while loose < start / size {
+      invariant cuts[max(0, bucket - 1)] <= loose <= cuts[bucket]
+      invariant every k in 0..@full { @labels[k] == owners[k] }
+      invariant are_loose_places(@labels, @full, loose, full + loose, owners, cuts)
+
+      @labels[@full + loose] = u16(full + loose)
+      loose += 1
+    }
+
+    ends[bucket] = u16(full + loose)
+    full += counts[bucket]
+  }
+
+  for block in 0..@full {
+    invariant every b in 0..starts.size {
+      ends[b] == cuts[b] + blocks_before(owners, b) + blocks_of(owners[..block], b)
+    }
+
+    invariant every k in block..@full { @labels[k] == owners[k] }
+    invariant every k in 0..block {
+      cuts[owners[k]] + blocks_before(owners, owners[k]) <= @labels[k] < ends[owners[k]]
+    }
+
+    invariant are_distinct(@labels, block)
+    invariant are_loose_places(@labels, @full, loose, full + loose, owners, cuts)
+
+    proof one_more_block(owners, block, starts.size)
+    bucket = @labels[block]
+    @labels[block] = ends[bucket]
+    ends[bucket] += 1
+  }
+
+  full + loose
 }
 
 fn Blocks.move_to_labels<T: Any>(edit self, edit items: [T]) {
+  spec blocks = items.size / old @size
+  proved require items.size / @size < max_blocks, is_arrangement(@labels[..items.size / @size])
   claim is_permutation(items, old items)
+  claim never panics
+  claim terminates
 
-  size = @size
-  for block in 0..items.size / size {
+  for block in 0..items.size / @size {
+    invariant is_permutation(items, old items), is_arrangement(@labels[..blocks])
+    invariant @size == old @size
+
     while @labels[block] != block {
+      invariant is_permutation(items, old items), is_arrangement(@labels[..blocks])
+      invariant @size == old @size
+      decreases misplaced(@labels[..blocks])
+
       to = Int(@labels[block])
-      swap_ranges(edit items, block * size, to * size, size, next: @labels[to] * size)
-      @labels.swap(block, to)
+      spec places = @labels[..blocks]
+      proof swap_places_one(places, block)
+      @swap(edit items, block, to, next: @labels[to])
+      prove @labels[..blocks] == places.swapped(block, to)
     }
   }
 }
 
+// Swaps two blocks and their labels, while it prefetches the block `next`.
+inline fn Blocks.swap<T: Any>(edit self, edit items: [T], a: Size, b: Size, next: Int) {
+  proved require items.size / @size < max_blocks, max(a, b) < items.size / @size
+  proved require -1 <= next <= items.size / @size
+  claim is_permutation(items, old items)
+  claim @size == old @size, @full == old @full, @labels == (old @labels).swapped(a, b)
+  claim never panics
+
+  proof {
+    block_is_inside(a, @size, items.size)
+    block_is_inside(b, @size, items.size)
+  }
+
+  proof if next > 0 { block_is_inside(next - 1, @size, items.size) }
+  swap_ranges(edit items, a * @size, b * @size, @size, next: next * @size)
+  @labels.swap(a, b)
+}
+
 // Swaps `size` items at a with those at b, while it prefetches as many at `next`.
 inline fn swap_ranges<T: Any>(edit items: [T], a: Size, b: Size, size: Size, next: Int) {
+  proved require a + size <= items.size, b + size <= items.size, next <= items.size
+  claim is_permutation(items, old items)
+  claim never panics
+
   for i in 0..size {
     items.prefetch(next + i)
     items.swap(a + i, b + i)
   }
+}
+
+// Whether each full block belongs to one of this many buckets.
+pub spec fn Blocks.has_labels_below(self, buckets: Int) -> Bool {
+  @full < max_blocks and every k in 0..@full { @labels[k] < buckets }
+}
+
+// Whether buckets could start at these places, with a pivot between each two, in `size` items.
+pub spec fn are_starts(starts: [Size], size: Int) -> Bool {
+  starts.size > 0
+    and starts[0] == 0
+    and (every b in 0..starts.size { starts[b] <= size })
+    and every c in 0..starts.size {
+      every b in 0..c { starts[b] < starts[c] }
+    }
 }

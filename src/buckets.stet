@@ -10,7 +10,9 @@
 //
 // If most items tie with a pivot, only those are dealt, and step 3 then finishes the sort.
 
-import ./blocks { Blocks }
+part proofs/buckets
+
+import ./blocks { Blocks, are_starts }
 import ./merge
 import ./quicksort
 import ./splitters { Splitters, max_buckets }
@@ -24,12 +26,15 @@ pub fn partition<T: Any, E>(
   edit starts: [Size; max_buckets],
   before: fn(T, T) -> Bool fails E,
 ) -> Splitters fails E {
+  require items.size >= 2 * splitters.items_per_bucket
   claim is_permutation(items, old items)
+  claim if succeeds { are_starts(starts[..result.buckets()], items.size) }
 
   // allow(may-not-terminate): the sample, the loose items, strays and each bucket are all shorter
   // than the range that they came from, and a split into buckets costs at least one of its chances.
   chosen = splitters.choose(edit items, before)
   var dealt = Blocks { size: blocks.size_for(items.size) }
+  proof blocks_have_room(items.size, chosen.buckets(), dealt.size)
   items.edit_split(items.size - chosen.count(), (edit others, pivots) => {
     dealt.deal(edit others, pivots, ties_only: chosen.are_common, before)
   })
@@ -43,7 +48,9 @@ pub fn partition<T: Any, E>(
 // Sorts the loose items, which end with the pivots, and writes where each bucket starts among them.
 fn sort_loose<T: Any, E>(edit loose: [T], edit starts: [Size], before: fn(T, T) -> Bool fails E)
     fails E {
+  require 0 < starts.size <= loose.size + 1
   claim is_permutation(loose, old loose)
+  claim if succeeds { are_starts(starts, loose.size) }
 
   first_pivot = loose.size - (starts.size - 1)
   quicksort.sort_without_buckets(edit loose[..first_pivot], before)
@@ -52,6 +59,8 @@ fn sort_loose<T: Any, E>(edit loose: [T], edit starts: [Size], before: fn(T, T) 
   var below = 0
   starts[0] = 0
   for bucket in 1..starts.size {
+    invariant 0 <= below <= first_pivot, are_starts(starts[..bucket], below + bucket - 1)
+
     pivot = loose[first_pivot + bucket - 1]
     below += loose[below..first_pivot].partition_point(item => before(item, pivot))
     starts[bucket] = below + bucket

@@ -1,5 +1,7 @@
 // Chooses the pivots that split a long range into buckets, and finds each item's bucket.
 
+part proofs/splitters
+
 import random
 import ./quicksort
 
@@ -34,6 +36,7 @@ pub fn Splitters.count(self) -> Size { @buckets() - 1 }
 pub fn choose<T: Any, E>(edit items: [T], before: fn(T, T) -> Bool fails E) -> Splitters fails E {
   require items.size >= 2 * items_per_bucket
   claim is_permutation(items, old items)
+  claim if succeeds { result.buckets() * items_per_bucket <= items.size }
 
   most = Splitters {
     levels: min(max_levels, (items.size / items_per_bucket).bit_width() - 1),
@@ -43,15 +46,22 @@ pub fn choose<T: Any, E>(edit items: [T], before: fn(T, T) -> Bool fails E) -> S
   // A fixed seed makes a sort repeatable. Data that's built to defeat it only gets heapsort.
   var rng = random.new(items.size)
   size = most.buckets() * samples_per_bucket
+  prove most.buckets() * items_per_bucket <= items.size
   for i in 0..size { items.swap(i, i + rng.below(items.size - i)) }
   quicksort.sort_without_buckets(edit items[..size], before)
 
   var places = [u16(0); max_buckets]
   pivots = find_common(items[..size], most.count(), edit places, before) else most
   if not pivots.are_common {
-    for i in 0..pivots.count() { places[i] = u16((i + 1) * size / pivots.buckets()) }
+    for i in 0..pivots.count() {
+      invariant every k in 0..i { places[k] < size }
+
+      places[i] = u16((i + 1) * size / pivots.buckets())
+    }
   }
 
+  prove pivots.buckets() <= most.buckets()
+  prove every k in 0..pivots.count() { places[k] < size }
   first = items.size - pivots.count()
   for i in 0..pivots.count() { items.swap(places[i], first + i) }
   pivots
@@ -65,11 +75,21 @@ fn find_common<T: Any, E>(
   edit places: [u16; max_buckets],
   before: fn(T, T) -> Bool fails E,
 ) -> Splitters? fails E {
-  require limit < max_buckets
+  require limit < max_buckets, 0 < sample.size <= max_buckets * samples_per_bucket
+  claim if succeeds and result is some(pivots) {
+    pivots.are_common
+      and pivots.levels <= limit.bit_width()
+      and every k in 0..pivots.count() { places[k] < sample.size }
+  }
+
+  claim never panics
 
   // The latest key's ties start at `run`.
   var keys = 0, covered = 0, run = 0
   for at in 1..=sample.size {
+    invariant 0 <= keys <= limit, 0 <= covered <= run < at, keys > 0 or covered == 0
+    invariant every k in 0..keys { places[k] + 2 <= run }
+
     if at < sample.size and not before(sample[run], sample[at]) { continue }
     if at - run >= 2 and keys < limit {
       places[keys] = u16(run)
@@ -85,7 +105,11 @@ fn find_common<T: Any, E>(
   // A search needs one less than a power of two, so the first few keys are each used twice.
   pivots = Splitters { levels: keys.bit_width(), are_common: true }
   doubled = pivots.count() - keys
+  prove 0 <= doubled < keys
   for i in reverse 0..pivots.count() {
+    invariant every k in 0..min(i, keys) { places[k] + 2 <= sample.size }
+    invariant every k in i..pivots.count() { places[k] < sample.size }
+
     places[i] = if i < 2 * doubled { places[i / 2] + u16(i % 2) } else { places[i - doubled] }
   }
 
@@ -104,21 +128,48 @@ pub fn note_buckets<T: Any, E>(
   edit buckets: [Int; batch_size],
   before: fn(T, T) -> Bool fails E,
 ) fails E {
-  require batch.size == batch_size, pivots.size >= 1
+  require batch.size == batch_size, 0 < pivots.size < max_buckets
+  proved require (pivots.size + 1).is_power_of_two()
+  claim if succeeds {
+    every i in 0..batch_size { 0 <= buckets[i] <= pivots.size }
+  }
+
+  claim never panics
+  claim terminates
 
   var step = (pivots.size + 1) / 2
   middle = pivots[step - 1]
-  for i in 0..batch_size { buckets[i] = unless(before(batch[i], middle), step) }
+  for i in 0..batch_size {
+    invariant every k in 0..i { is_first_of(buckets[k], step, pivots.size) }
+
+    buckets[i] = unless(before(batch[i], middle), step)
+  }
 
   var ahead = batch_size
   while step > 1 {
+    invariant step.is_power_of_two(),
+      step < max_buckets,
+      ahead + batch_size * step <= batch_size * max_buckets
+    invariant every k in 0..batch_size { is_first_of(buckets[k], step, pivots.size) }
+    decreases step
+
     step /= 2
+    spec outer = buckets
+    spec first_ahead = ahead
     probes = pivots[step - 1..]
     for at in 0..batch_size by prefetch_interval {
+      invariant ahead <= first_ahead + at
+      invariant every k in 0..at { is_first_of(buckets[k], step, pivots.size) }
+      invariant every k in at..batch_size { buckets[k] == outer[k] }
+
       if ahead < 2 * batch_size { batch.prefetch(ahead) }
       ahead += 1
       for offset in 0..prefetch_interval {
+        invariant every k in 0..at + offset { is_first_of(buckets[k], step, pivots.size) }
+        invariant every k in at + offset..batch_size { buckets[k] == outer[k] }
+
         i = at + offset
+        proof halves(buckets[i], step, pivots.size)
         buckets[i] |= unless(before(batch[i], probes[buckets[i]]), step)
       }
     }
@@ -128,10 +179,16 @@ pub fn note_buckets<T: Any, E>(
 
   if ties_only {
     for i in 0..batch_size {
+      invariant every k in 0..batch_size { 0 <= buckets[k] <= pivots.size }
+
       if buckets[i] > 0 and before(pivots[buckets[i] - 1], batch[i]) { buckets[i] = 0 }
     }
   }
 }
 
 // An `if` here could become a branch.
-inline fn unless(condition: Bool, amount: Int) -> Int { amount & (Int(condition) - 1) }
+inline fn unless(condition: Bool, amount: Int) -> Int {
+  claim result == if condition { 0 } else { amount }
+
+  amount & (Int(condition) - 1)
+}
