@@ -16,6 +16,9 @@ import ./src/quicksort
 // If `before` is inconsistent, or fails, the items are left in some order, and all are still there.
 pub fn sort<T: Any, E>(edit items: [T], before: fn(T, T) -> Bool fails E) fails E {
   claim is_permutation(items, old items)
+  claim never panics except ["deep recursion"]
+  claim terminates
+  claim never allocates
 
   quicksort.sort(edit items, before)
 }

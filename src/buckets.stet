@@ -27,11 +27,12 @@ pub fn partition<T: Any, E>(
   before: fn(T, T) -> Bool fails E,
 ) -> Splitters fails E {
   require items.size >= 2 * splitters.items_per_bucket
+  decreases quicksort.depth(items.size) + 3
   claim is_permutation(items, old items)
   claim if succeeds { are_starts(starts[..result.buckets()], items.size) }
+  claim never panics except ["deep recursion"]
+  claim terminates
 
-  // allow(may-not-terminate): the sample, the loose items, strays and each bucket are all shorter
-  // than the range that they came from, and a split into buckets costs at least one of its chances.
   chosen = splitters.choose(edit items, before)
   var dealt = Blocks { size: blocks.size_for(items.size) }
   proof blocks_have_room(items.size, chosen.buckets(), dealt.size)
@@ -48,9 +49,12 @@ pub fn partition<T: Any, E>(
 // Sorts the loose items, which end with the pivots, and writes where each bucket starts among them.
 fn sort_loose<T: Any, E>(edit loose: [T], edit starts: [Size], before: fn(T, T) -> Bool fails E)
     fails E {
-  require 0 < starts.size <= loose.size + 1
+  require 2 <= starts.size <= loose.size + 1
+  decreases quicksort.depth(loose.size) + 2
   claim is_permutation(loose, old loose)
   claim if succeeds { are_starts(starts, loose.size) }
+  claim never panics except ["deep recursion"]
+  claim terminates
 
   first_pivot = loose.size - (starts.size - 1)
   quicksort.sort_without_buckets(edit loose[..first_pivot], before)

@@ -10,7 +10,7 @@ const lookahead = 64
 // Merges the sorted strays in items[kept..] into the sorted run before them.
 pub fn merge<T: Any, E>(edit items: [T], kept: Size, before: fn(T, T) -> Bool fails E) fails E {
   require kept <= items.size
-  decreases items.size - kept
+  decreases (items.size - kept).bit_width()
   claim is_permutation(items, old items)
   claim never panics except ["deep recursion"]
   claim terminates
@@ -25,7 +25,6 @@ pub fn merge<T: Any, E>(edit items: [T], kept: Size, before: fn(T, T) -> Bool fa
     stop = items[..start].partition_point(item => not before(items[last], item))
     roll_to_front(edit items[stop..last + 1], moving)
 
-    // allow(deep-input): a group is at most half of the strays.
     if staying > 1 { merge(edit items[stop + moving..end], start - stop, before) }
     (start, count) = (stop, count - staying)
   }
@@ -35,7 +34,7 @@ pub fn merge<T: Any, E>(edit items: [T], kept: Size, before: fn(T, T) -> Bool fa
 // costs a swap for every stray, so there can be about size / count stops for the price of a pass.
 fn group_size(count: Size, size: Size) -> Size {
   require 0 < count <= size
-  claim result == 1 or 1 < result < count
+  claim result == 1 or 1 < result <= count / 2
 
   affordable_stops = 2 * (size / count)
   if count <= affordable_stops { 1 } else { count / max(2, min(affordable_stops, count.isqrt())) }

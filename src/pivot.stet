@@ -26,7 +26,7 @@ fn median_around<T: Any, E>(
   before: fn(T, T) -> Bool fails E,
 ) -> Size fails E {
   require size >= parts_per_range, size / 2 <= middle, middle + (size + 1) / 2 <= items.size
-  decreases size
+  decreases size.bit_width()
   claim if succeeds { result < items.size }
 
   part = size / parts_per_range
@@ -60,7 +60,7 @@ pub fn shuffle_sample<T: Any>(edit items: [T]) {
 
 fn shuffle_around<T: Any>(edit items: [T], middle: Size, size: Size, edit rng: random.Rng) {
   require size >= parts_per_range, size / 2 <= middle, middle + (size + 1) / 2 <= items.size
-  decreases size
+  decreases size.bit_width()
   claim is_permutation(items, old items)
 
   part = size / parts_per_range

@@ -26,7 +26,10 @@ pub fn max_strays(size: Size, seen: Size) -> Int { 4 + size / 64 + seen / 8 }
 // moved some.
 pub fn try_finish<T: Any, E>(edit items: [T], before: fn(T, T) -> Bool fails E) -> Bool fails E {
   require items.size >= 2 * sample_size
+  decreases quicksort.depth(items.size) - 1
   claim is_permutation(items, old items)
+  claim never panics except ["deep recursion"]
+  claim terminates
 
   var checked = 0
   if not sample_is_in_order(items, before) {
@@ -35,6 +38,8 @@ pub fn try_finish<T: Any, E>(edit items: [T], before: fn(T, T) -> Bool fails E) 
   }
 
   kept = move_strays_to_end(edit items, checked, before) else return false
+
+  // allow(deep-input): each `decreases` on the way is a logarithm, which `stet prove` checks.
   quicksort.sort_without_buckets(edit items[kept..], before)
   merge.merge(edit items, kept, before)
   true
@@ -42,6 +47,8 @@ pub fn try_finish<T: Any, E>(edit items: [T], before: fn(T, T) -> Bool fails E) 
 
 // The sample is evenly spread, but avoids the ends, where strays are most likely.
 fn sample_is_in_order<T: Any, E>(items: [T], before: fn(T, T) -> Bool fails E) -> Bool fails E {
+  require items.size >= sample_size
+
   step = items.size / sample_size
   for i in 1..sample_size {
     at = i * step + step / 2
@@ -55,6 +62,7 @@ fn sample_is_in_order<T: Any, E>(items: [T], before: fn(T, T) -> Bool fails E) -
 // while they're in the cache saves a second pass over memory.
 fn reverse_and_check<T: Any, E>(edit items: [T], before: fn(T, T) -> Bool fails E) -> Size fails E {
   claim is_permutation(items, old items)
+  claim if succeeds { 2 * result <= items.size }
 
   half = items.size / 2
   for low in 0..half {
@@ -81,10 +89,20 @@ fn move_strays_to_end<T: Any, E>(
 ) -> Size? fails E {
   require 2 * checked <= items.size
   claim is_permutation(items, old items)
+  claim if succeeds and result is some(size) {
+    size <= items.size <= size + max_strays(items.size, items.size)
+  }
+
+  claim never panics
+  claim terminates
 
   // The run is items[..kept], and the strays so far are items[kept..next].
   var kept = checked, next = checked
   while next < items.size {
+    invariant is_permutation(items, old items)
+    invariant 0 <= kept <= next <= items.size, next - kept <= max_strays(items.size, next)
+    decreases items.size - next
+
     if kept > 0 and before(items[next], items[kept - 1]) {
       // We can't tell which of the two is out of place, so both count as strays.
       (kept, next) = (kept - 1, next + 1)
@@ -108,6 +126,10 @@ fn move_strays_to_end<T: Any, E>(
 
 // Returns how many items at the front are in order.
 fn run_size<T: Any, E>(items: [T], before: fn(T, T) -> Bool fails E) -> Size fails E {
+  claim if succeeds { min(1, items.size) <= result <= items.size }
+  claim never panics
+  claim terminates
+
   // A window that isn't in order is checked twice, so only a run that's long already uses them.
   var size = short_run_size(items.first_items(long_run), before)
   if size < long_run { return size }
@@ -120,6 +142,8 @@ fn run_size<T: Any, E>(items: [T], before: fn(T, T) -> Bool fails E) -> Size fai
 }
 
 fn short_run_size<T: Any, E>(items: [T], before: fn(T, T) -> Bool fails E) -> Size fails E {
+  claim if succeeds { min(1, items.size) <= result <= items.size }
+
   for next in 1..items.size {
     items.prefetch(next + lookahead)
     if before(items[next], items[next - 1]) { return next }

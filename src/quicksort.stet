@@ -8,8 +8,13 @@ import ./pivot
 import ./presorted
 import ./splitters { max_buckets }
 
+// A shorter range has too few items for even two buckets.
+const min_bucket_threshold = 2 * splitters.items_per_bucket
+
 pub fn sort<T: Any, E>(edit items: [T], before: fn(T, T) -> Bool fails E) fails E {
   claim is_permutation(items, old items)
+  claim never panics except ["deep recursion"]
+  claim terminates
 
   whole = Range { start: 0, end: items.size, chances: items.size.bit_width() }
   sort_range(edit items, whole, before)
@@ -18,13 +23,16 @@ pub fn sort<T: Any, E>(edit items: [T], before: fn(T, T) -> Bool fails E) fails 
 // For the sorts that a sort makes on its way, of a sample, of loose items or of strays. With these,
 // there's never more than one table of blocks on the stack.
 pub fn sort_without_buckets<T: Any, E>(edit items: [T], before: fn(T, T) -> Bool fails E) fails E {
+  decreases depth(items.size) + 1
   claim is_permutation(items, old items)
+  claim never panics except ["deep recursion"]
+  claim terminates
 
   whole = Range {
     start: 0,
     end: items.size,
     chances: items.size.bit_width(),
-    bucket_threshold: items.size + 1,
+    bucket_threshold: max(min_bucket_threshold, items.size + 1),
   }
 
   sort_range(edit items, whole, before)
@@ -37,7 +45,7 @@ data Range {
 
   // How many more lopsided splits it may have before heapsort takes over. Any other split takes an
   // eighth off the range, so an item goes through only order log n splits in all.
-  chances: Size,
+  chances: Int where 0 <= it < 64,
 
   // Whether the item just before start is an earlier pivot, which no item of the range comes
   // before.
@@ -48,17 +56,32 @@ data Range {
 
   // From this size up, it's split into many buckets at once. Shorter ranges fit in the cache.
   bucket_threshold: Size = 1 << 16,
-} where start <= end
+} where start <= end, start > 0 or not follows_pivot, bucket_threshold >= min_bucket_threshold
 
 fn Range.size(self) -> Int { @end - @start }
 
+// A limit on how deep the calls go that sort this many items without buckets. Each range or sample
+// that's sorted on the way is at most half as long, and takes under three calls to reach.
+pub fn depth(size: Size) -> Int { 3 * size.bit_width() + 1 }
+
+// A split into buckets takes two calls, and at least one of the range's chances.
+fn Range.depth(self) -> Int {
+  depth(@size()) + if @size() < @bucket_threshold { 0 } else { 2 * @chances + 4 }
+}
+
 fn sort_range<T: Any, E>(edit items: [T], whole: Range, before: fn(T, T) -> Bool fails E) fails E {
-  decreases whole.size()
+  require whole.end <= items.size
+  decreases whole.depth()
   claim is_permutation(items, old items)
+  claim never panics except ["deep recursion"]
+  claim terminates
 
   var range = whole
   while range.size() > insertion.max_size {
     invariant is_permutation(items, old items)
+    invariant whole.start <= range.start, range.end <= whole.end
+    invariant range.chances <= whole.chances, range.bucket_threshold == whole.bucket_threshold
+    decreases range.size()
 
     Range { start, end, .. } = range
     if range.chances == 0 { return heapsort.sort(edit items[start..end], before) }
@@ -110,7 +133,11 @@ fn sort_range<T: Any, E>(edit items: [T], whole: Range, before: fn(T, T) -> Bool
 // its own, so that short ranges don't have its table in their frames.
 fn sort_by_buckets<T: Any, E>(edit items: [T], range: Range, before: fn(T, T) -> Bool fails E)
     fails E {
+  require range.end <= items.size, range.size() >= range.bucket_threshold, range.chances > 0
+  decreases range.depth() - 1
   claim is_permutation(items, old items)
+  claim never panics except ["deep recursion"]
+  claim terminates
 
   var starts: [Size; max_buckets] = [0; max_buckets]
   chosen = buckets.partition(edit items[range.start..range.end], edit starts, before)
@@ -120,6 +147,8 @@ fn sort_by_buckets<T: Any, E>(edit items: [T], range: Range, before: fn(T, T) ->
   // then needs one fewer.
   chances = max(0, range.chances - chosen.levels)
   for bucket in 0..chosen.buckets() {
+    invariant is_permutation(items, old items)
+
     start = range.start + starts[bucket]
     end = if bucket < chosen.count() { range.start + starts[bucket + 1] - 1 } else { range.end }
     part = Range { ..range, start, end, chances, follows_pivot: bucket > 0, may_be_sorted: true }
@@ -131,7 +160,11 @@ fn sort_by_buckets<T: Any, E>(edit items: [T], range: Range, before: fn(T, T) ->
 // come before it end up on its left, and the rest on its right.
 fn split_around_first<T: Any, E>(edit items: [T], before: fn(T, T) -> Bool fails E) -> Split
     fails E {
+  require items.size > 0
   claim is_permutation(items, old items)
+  claim if succeeds { result.boundary < items.size }
+  claim never panics
+  claim terminates
 
   split = items.edit_item(0, (_, first, edit rest) => {
     partition(edit rest, item => before(item, first))
@@ -145,7 +178,11 @@ fn split_around_first<T: Any, E>(edit items: [T], before: fn(T, T) -> Bool fails
 // returns how many they are.
 fn gather_ties_with_first<T: Any, E>(edit items: [T], before: fn(T, T) -> Bool fails E) -> Size
     fails E {
+  require items.size > 0
   claim is_permutation(items, old items)
+  claim if succeeds { 0 < result <= items.size }
+  claim never panics
+  claim terminates
 
   split = items.edit_item(0, (_, first, edit rest) => {
     partition(edit rest, item => not before(first, item))

@@ -35,8 +35,11 @@ pub fn Splitters.count(self) -> Size { @buckets() - 1 }
 // such, and otherwise evenly spaced among its keys.
 pub fn choose<T: Any, E>(edit items: [T], before: fn(T, T) -> Bool fails E) -> Splitters fails E {
   require items.size >= 2 * items_per_bucket
+  decreases quicksort.depth(items.size) + 2
   claim is_permutation(items, old items)
   claim if succeeds { result.buckets() * items_per_bucket <= items.size }
+  claim never panics except ["deep recursion"]
+  claim terminates
 
   most = Splitters {
     levels: min(max_levels, (items.size / items_per_bucket).bit_width() - 1),
