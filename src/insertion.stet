@@ -3,6 +3,10 @@
 // The usual loop mispredicts once for each item, and swaps it past every larger one. This one
 // inserts positions into a list that fits in a register, and only moves the items at the end.
 
+part proofs/insertion
+
+import ./order { is_sound }
+
 // An Order has room for this many positions.
 pub const max_size = 16
 
@@ -37,7 +41,8 @@ const ones: u64 = 0x1111_1111_1111_1111
 fn Order.pop_for_swap(edit self, rank: Position) -> Position {
   claim result == (old self).at(0)
   claim every k in 0..max_size {
-    @at(k) == result or @at(k) == if k < 15 { (old self).at(k + 1) } else { 0 }
+    @at(k)
+      == if (old self).is_next_after_first(k, rank) { result } else { (old self).after_first(k) }
   }
 
   first = Int(@bits & 15)
@@ -54,21 +59,40 @@ fn Order.pop_for_swap(edit self, rank: Position) -> Position {
 pub fn sort<T: Any, E>(edit items: [T], before: fn(T, T) -> Bool fails E) fails E {
   require items.size <= max_size
   claim is_permutation(items, old items)
+  claim if succeeds and is_sound(before) { items.sorted(before) }
   claim never panics
   claim terminates
 
   // However inconsistent the answers are, each position is inserted once, so no item can be lost.
   var order = Order {}
+  spec var ranked = items[..min(1, items.size)]
   for next in 1..items.size {
     invariant every k in 0..max_size { order.at(k) < next }
+    invariant ranked.size == min(next, items.size), is_permutation(ranked, items[..ranked.size])
+    invariant order.finds(ranked, items, 0)
+    invariant if is_sound(before) { ranked.sorted(before) }
 
     var rank = next
-    for earlier in 0..next { rank -= Int(before(items[next], items[earlier])) }
+    for earlier in 0..next {
+      invariant next - earlier <= rank <= next
+      invariant if is_sound(before) {
+        rank == next - items[..earlier].count(item => before(items[next], item))
+      }
+
+      rank -= Int(before(items[next], items[earlier]))
+    }
+
+    proof if is_sound(before) {
+      fits_at_rank(ranked, items[..next], items[next], rank, before)
+    }
+
     order.insert(rank, next)
+    spec ranked = ranked[..rank] + [items[next]] + ranked[rank..]
   }
 
   for rank in 0..items.size - 1 {
     invariant every k in 0..max_size { order.at(k) < max(1, items.size) }
+    invariant identical(items[..rank], ranked[..rank]), order.finds(ranked[rank..], items, rank)
 
     items.swap(rank, order.pop_for_swap(rank))
   }
