@@ -26,6 +26,10 @@ pub data Split {
 // It asks about each item exactly once, so answers that contradict each other can't confuse it.
 pub fn partition<T: Any, E>(edit items: [T], goes_left: fn(T) -> Bool fails E) -> Split fails E {
   claim is_permutation(items, old items)
+  claim if succeeds {
+    is_split_around(items, result.boundary, result.boundary, goes_left)
+  }
+
   claim if succeeds { result.boundary <= items.size }
   claim never panics
   claim terminates
@@ -36,14 +40,32 @@ pub fn partition<T: Any, E>(edit items: [T], goes_left: fn(T) -> Bool fails E) -
   var crossings = 0
 
   while high - low >= 2 * block_size {
+    invariant is_permutation(items, old items)
     invariant 0 <= low <= high <= items.size
     invariant (left == 0 and right == 0) or ((left == 0 or right == 0) and high - low >= block_size)
     invariant 0 <= crossings <= items.size - (high - low)
+    invariant is_split_around(items, low, high, goes_left)
+    invariant left == 0 or marks(~left, items, low, block_size, goes_left)
+    invariant right == 0 or marks(right, items, high - block_size, block_size, goes_left)
     decreases high - low
 
     if left == 0 { left = ~note(items[low..low + block_size], goes_left) }
     if right == 0 { right = note(items[high - block_size..high], goes_left) }
+    spec (noted, noted_left, noted_right) = (items, left, right)
     crossings += swap_pairs(edit items, low, edit left, high - block_size, edit right)
+    proof marks_follow(
+      noted,
+      items,
+      low,
+      low + block_size,
+      noted_left,
+      left,
+      high - block_size,
+      high,
+      noted_right,
+      right,
+      goes_left,
+    )
     low += block_size * Int(left == 0)
     high -= block_size * Int(right == 0)
   }
@@ -56,14 +78,21 @@ pub fn partition<T: Any, E>(edit items: [T], goes_left: fn(T) -> Bool fails E) -
     }
 
     if right == 0 { right = note(items[middle..high], goes_left) }
+    spec (noted, noted_left, noted_right) = (items, left, right)
     crossings += swap_pairs(edit items, low, edit left, middle, edit right)
+    proof marks_follow(
+      noted, items, low, middle, noted_left, left, middle, high, noted_right, right, goes_left,
+    )
     if left == 0 { low = middle } else { high = middle }
   } else if left == 0 and right == 0 {
     right = note(items[low..high], goes_left)
   }
 
+  prove is_permutation(items, old items)
   prove 0 <= high - low <= block_size, fits(left, high - low), fits(right, high - low)
   lefts = if left == 0 { right } else { left ^ first_bits(high - low) }
+  prove is_split_around(items, low, high, goes_left),
+    marks(lefts, items, low, high - low, goes_left)
   last = split_block(edit items, low, high - low, lefts)
   Split { boundary: last.boundary, crossings: crossings + last.crossings }
 }
@@ -73,26 +102,31 @@ pub fn partition<T: Any, E>(edit items: [T], goes_left: fn(T) -> Bool fails E) -
 inline fn split_block<T: Any>(edit items: [T], start: Size, size: Count, lefts: u64) -> Split {
   proved require start + size <= items.size, fits(lefts, size)
   claim is_permutation(items, old items)
+  claim is_gathered(old items, items, start, size, lefts)
+  claim result.boundary == start + lefts.count_ones()
+
   claim start <= result.boundary <= start + size, result.crossings <= block_size
   claim never panics
 
   count = lefts.count_ones()
   var left = first_bits(count) & ~lefts, right = lefts & ~first_bits(count)
   proof misplaced_ones_pair_up(lefts, size)
-  Split {
-    boundary: start + count,
-    crossings: swap_pairs(edit items, start, edit left, start, edit right),
-  }
+  crossings = swap_pairs(edit items, start, edit left, start, edit right)
+  prove left == 0 and right == 0
+  proof gathers(old items, items, start, size, lefts)
+  Split { boundary: start + count, crossings }
 }
 
 // Returns a bit for each item, which is set if it belongs on the left.
 inline fn note<T: Any, E>(block: [T], goes_left: fn(T) -> Bool fails E) -> u64 fails E {
   require block.size <= block_size
   claim if succeeds { fits(result, block.size) }
+  claim if succeeds { marks(result, block, 0, block.size, goes_left) }
 
   var bits: u64 = 0
   for i in 0..block.size {
     invariant fits(bits, i)
+    invariant marks(bits, block, 0, i, goes_left)
 
     bits |= u64(Int(goes_left(block[i]))) << i
   }
@@ -112,6 +146,11 @@ inline fn swap_pairs<T: Any>(
   claim is_permutation(items, old items)
   claim left == 0 or right == 0
   claim is_subset(left, old left), is_subset(right, old right)
+  claim (old left).count_ones() - left.count_ones() == (old right).count_ones() - right.count_ones()
+  claim if are_apart(low, old left, high, old right) {
+    are_exchanged(old items, items, low, old left & ~left, high, old right & ~right)
+  }
+
   claim never panics
 
   pairs = min(left.count_ones(), right.count_ones())
@@ -119,6 +158,9 @@ inline fn swap_pairs<T: Any>(
     invariant left.count_ones() == (old left).count_ones() - _done
     invariant right.count_ones() == (old right).count_ones() - _done
     invariant is_subset(left, old left), is_subset(right, old right)
+    invariant if are_apart(low, old left, high, old right) {
+      are_exchanged(old items, items, low, old left & ~left, high, old right & ~right)
+    }
 
     proof {
       clearing_removes_one(left)
@@ -138,4 +180,16 @@ fn first_bits(count: Count) -> u64 {
   claim every k in 0..block_size { has_bit(result, k) == (k < count) }
 
   if count == 0 { 0 } else { u64.max_value() >> (64 - count) }
+}
+
+// Whether all the items before `low` belong on the left, and none of those from `high` on.
+pub spec fn is_split_around<T: Any>(
+  items: [T],
+  low: Int,
+  high: Int,
+  goes_left: fn(T) -> Bool,
+) -> Bool {
+  every at in 0..items.size {
+    if goes_left(items[at]) { at < high } else { at >= low }
+  }
 }

@@ -162,6 +162,7 @@ fn split_around_first<T: Any, E>(edit items: [T], before: fn(T, T) -> Bool fails
     fails E {
   require items.size > 0
   claim is_permutation(items, old items)
+  claim if succeeds { is_split_at(items, result.boundary, before) }
   claim if succeeds { result.boundary < items.size }
   claim never panics
   claim terminates
@@ -180,6 +181,10 @@ fn gather_ties_with_first<T: Any, E>(edit items: [T], before: fn(T, T) -> Bool f
     fails E {
   require items.size > 0
   claim is_permutation(items, old items)
+  claim if succeeds {
+    identical(items[0], (old items)[0]) and are_ties_gathered(items, result, before)
+  }
+
   claim if succeeds { 0 < result <= items.size }
   claim never panics
   claim terminates
@@ -189,4 +194,16 @@ fn gather_ties_with_first<T: Any, E>(edit items: [T], before: fn(T, T) -> Bool f
   })
 
   1 + split.boundary
+}
+
+// Whether the items that come before the one at `middle` are exactly those on its left.
+spec fn is_split_at<T: Any>(items: [T], middle: Size, before: fn(T, T) -> Bool) -> Bool {
+  middle < items.size and every at in 0..items.size {
+    at == middle or before(items[at], items[middle]) == (at < middle)
+  }
+}
+
+// Whether the items that the first one comes before are exactly those from `ties` on.
+spec fn are_ties_gathered<T: Any>(items: [T], ties: Size, before: fn(T, T) -> Bool) -> Bool {
+  every at in 1..items.size { before(items[0], items[at]) == (at >= ties) }
 }
