@@ -4,6 +4,10 @@
 // takes order k^2 swaps for k of them. So if they're many, they leave a whole group at each stop,
 // which is then merged into its own stretch of the run.
 
+part proofs/merge
+
+import ./order { is_sorted_except, is_sound }
+
 // How many items ahead a pass prefetches. A prefetch that's out of range does no harm.
 const lookahead = 64
 
@@ -12,20 +16,35 @@ pub fn merge<T: Any, E>(edit items: [T], kept: Size, before: fn(T, T) -> Bool fa
   require kept <= items.size
   decreases (items.size - kept).bit_width()
   claim is_permutation(items, old items)
+  spec is_ready =
+    is_sound(before) and (old items)[..kept].sorted(before) and (old items)[kept..].sorted(before)
+  claim if succeeds and is_ready { items.sorted(before) }
   claim never panics except ["deep recursion"]
   claim terminates
 
   // What's left to merge is items[..start], and the `count` strays after it.
   var start = kept, count = items.size - kept
   while start > 0 and count > 0 {
+    invariant is_permutation(items, old items), 0 <= start, 0 <= count, start + count <= items.size
+    invariant if is_ready { are_two_runs(items, start, start + count, before) }
+
     end = start + count
     staying = group_size(count, end)
     moving = if staying == 1 { count } else { count - staying }
     last = start + moving - 1
     stop = items[..start].partition_point(item => not before(items[last], item))
+    spec unrolled = items
     roll_to_front(edit items[stop..last + 1], moving)
+    spec rolled = items
+    proof if is_ready {
+      rolling_splits(unrolled, rolled, stop, start, moving, end, before)
+    }
 
     if staying > 1 { merge(edit items[stop + moving..end], start - stop, before) }
+    proof if is_ready and staying > 1 {
+      group_is_done(rolled, items, stop, stop + moving, end, before)
+    }
+
     (start, count) = (stop, count - staying)
   }
 }
@@ -44,9 +63,26 @@ fn group_size(count: Size, size: Size) -> Size {
 fn roll_to_front<T: Any>(edit items: [T], count: Size) {
   require 0 < count <= items.size
   claim is_permutation(items, old items)
+  claim is_rolled(old items, items, 0, items.size - count, count)
 
   distance = items.size - count
   for at in reverse 0..distance {
+    invariant every k in 0..items.size {
+      identical(
+        items[k],
+        (old items)[
+          if k < at {
+            k
+          } else if k < at + count {
+            distance + wrapped(k - at - (distance - at) % count, count)
+          } else {
+            k - count
+          }
+        ],
+      )
+    }
+
+    proof turns_once(distance - at - 1, count)
     items.prefetch(at - lookahead)
     items.swap(at, at + count)
   }

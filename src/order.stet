@@ -27,3 +27,44 @@ pub proof fn chain<T: Any>(a: T, b: T, c: T, before: fn(T, T) -> Bool) {
 
   unfold is_sound(before)
 }
+
+// Whether any two items that are out of order are both in start..end.
+pub spec fn is_sorted_except<T: Any>(
+  items: [T],
+  start: Int,
+  end: Int,
+  before: fn(T, T) -> Bool,
+) -> Bool {
+  every i in 0..items.size {
+    every j in 0..i { (start <= j and i < end) or not before(items[i], items[j]) }
+  }
+}
+
+pub spec fn is_same_except<T: Any>(was: [T], now: [T], start: Int, end: Int) -> Bool {
+  now.size == was.size
+    and every at in 0..now.size { start <= at < end or identical(now[at], was[at]) }
+}
+
+// Whether each item in start..end came from there, and the others haven't moved.
+pub spec fn is_moved_within<T: Any>(was: [T], now: [T], start: Int, end: Int) -> Bool {
+  0 <= start
+    and end <= was.size
+    and is_same_except(was, now, start, end)
+    and every at in start..end {
+      any from in start..end { identical(now[at], was[from]) }
+    }
+}
+
+pub proof fn moves_within<T: Any>(was: [T], now: [T], start: Size, end: Size) {
+  require start <= end <= was.size, is_permutation(now, was), is_same_except(was, now, start, end)
+  claim is_moved_within(was, now, start, end)
+
+  prove identical(now[..start], was[..start]), identical(now[end..], was[end..])
+  prove every item in now[start..end] { was[start..end].count_of(item) > 0 } by {
+    permutation_count_of(now, was, item)
+    prove was.count_of(item)
+      == was[..start].count_of(item) + was[start..end].count_of(item) + was[end..].count_of(item)
+    prove now.count_of(item)
+      == now[..start].count_of(item) + now[start..end].count_of(item) + now[end..].count_of(item)
+  }
+}
