@@ -4,7 +4,10 @@
 // Splitting doesn't get rid of strays, since each one that crosses the pivot changes places with an
 // item that was in order. So we take them out, sort them, and merge them back in.
 
+part proofs/presorted
+
 import ./merge
+import ./order { is_sound }
 import ./quicksort
 
 const sample_size = 8
@@ -28,6 +31,7 @@ pub fn try_finish<T: Any, E>(edit items: [T], before: fn(T, T) -> Bool fails E) 
   require items.size >= 2 * sample_size
   decreases quicksort.depth(items.size) - 1
   claim is_permutation(items, old items)
+  claim if succeeds and result and is_sound(before) { items.sorted(before) }
   claim never panics except ["deep recursion"]
   claim terminates
 
@@ -37,7 +41,9 @@ pub fn try_finish<T: Any, E>(edit items: [T], before: fn(T, T) -> Bool fails E) 
     checked = reverse_and_check(edit items, before)
   }
 
+  prove if is_sound(before) { has_sorted_ends(items, checked, before) }
   kept = move_strays_to_end(edit items, checked, before) else return false
+  proof if is_sound(before) { run_is_sorted(items[..kept], before) }
 
   // allow(deep-input): each `decreases` on the way is a logarithm, which `stet prove` checks.
   quicksort.sort_without_buckets(edit items[kept..], before)
@@ -62,10 +68,20 @@ fn sample_is_in_order<T: Any, E>(items: [T], before: fn(T, T) -> Bool fails E) -
 // while they're in the cache saves a second pass over memory.
 fn reverse_and_check<T: Any, E>(edit items: [T], before: fn(T, T) -> Bool fails E) -> Size fails E {
   claim is_permutation(items, old items)
+  claim if succeeds { has_sorted_ends(items, result, before) }
   claim if succeeds { 2 * result <= items.size }
 
   half = items.size / 2
   for low in 0..half {
+    invariant every k in 0..items.size {
+      identical(
+        items[k],
+        (old items)[if low <= k < items.size - low { k } else { items.size - 1 - k }],
+      )
+    }
+
+    invariant has_falling_ends(old items, low, before)
+
     high = items.size - 1 - low
     items.prefetch(low + lookahead)
     items.prefetch(high - lookahead)
@@ -89,6 +105,8 @@ fn move_strays_to_end<T: Any, E>(
 ) -> Size? fails E {
   require 2 * checked <= items.size
   claim is_permutation(items, old items)
+  spec is_ready = has_sorted_ends(old items, checked, before)
+  claim if succeeds and is_ready and result is some(size) { is_run(items, 0, size, before) }
   claim if succeeds and result is some(size) {
     size <= items.size <= size + max_strays(items.size, items.size)
   }
@@ -101,6 +119,8 @@ fn move_strays_to_end<T: Any, E>(
   while next < items.size {
     invariant is_permutation(items, old items)
     invariant 0 <= kept <= next <= items.size, next - kept <= max_strays(items.size, next)
+    invariant every k in next..items.size { identical(items[k], (old items)[k]) }
+    invariant if is_ready { is_run(items, 0, kept, before) }
     decreases items.size - next
 
     if kept > 0 and before(items[next], items[kept - 1]) {
@@ -114,8 +134,18 @@ fn move_strays_to_end<T: Any, E>(
     unchecked_end = items.size - checked
     var end = items.size
     if next < unchecked_end { end = next + run_size(items[next..unchecked_end], before) }
+    spec unmoved = items
+    prove if is_ready { is_run(items, next, end, before) }
     if kept < next {
-      for i in 0..end - next { items.swap(kept + i, next + i) }
+      for i in 0..end - next {
+        invariant every k in 0..kept + i {
+          identical(items[k], unmoved[if k < kept { k } else { k - kept + next }])
+        }
+
+        invariant every k in next + i..items.size { identical(items[k], unmoved[k]) }
+
+        items.swap(kept + i, next + i)
+      }
     }
 
     (kept, next) = (kept + end - next, end)
@@ -126,6 +156,7 @@ fn move_strays_to_end<T: Any, E>(
 
 // Returns how many items at the front are in order.
 fn run_size<T: Any, E>(items: [T], before: fn(T, T) -> Bool fails E) -> Size fails E {
+  claim if succeeds { is_run(items, 0, result, before) }
   claim if succeeds { min(1, items.size) <= result <= items.size }
   claim never panics
   claim terminates
@@ -135,6 +166,8 @@ fn run_size<T: Any, E>(items: [T], before: fn(T, T) -> Bool fails E) -> Size fai
   if size < long_run { return size }
 
   while size + window <= items.size and is_in_order(items[size - 1..size + window], before) {
+    invariant 0 < size <= items.size, is_run(items, 0, size, before)
+
     size += window
   }
 
@@ -142,9 +175,12 @@ fn run_size<T: Any, E>(items: [T], before: fn(T, T) -> Bool fails E) -> Size fai
 }
 
 fn short_run_size<T: Any, E>(items: [T], before: fn(T, T) -> Bool fails E) -> Size fails E {
+  claim if succeeds { is_run(items, 0, result, before) }
   claim if succeeds { min(1, items.size) <= result <= items.size }
 
   for next in 1..items.size {
+    invariant is_run(items, 0, next, before)
+
     items.prefetch(next + lookahead)
     if before(items[next], items[next - 1]) { return next }
   }
@@ -156,9 +192,14 @@ fn short_run_size<T: Any, E>(items: [T], before: fn(T, T) -> Bool fails E) -> Si
 // prefetch, that also speeds up whatever the comparison looks up.
 fn is_in_order<T: Any, E>(items: [T], before: fn(T, T) -> Bool fails E) -> Bool fails E {
   require items.size == window + 1
+  claim if succeeds and result { is_run(items, 0, items.size, before) }
 
   for at in 0..stream_size {
+    invariant is_checked_to(items, at, 0, before)
+
     for stream in 0..streams {
+      invariant is_checked_to(items, at, stream, before)
+
       next = stream * stream_size + at + 1
       if before(items[next], items[next - 1]) { return false }
     }

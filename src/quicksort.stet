@@ -1,8 +1,11 @@
 // The quicksort's main loop, which decides what to do with each range.
 
+part proofs/quicksort
+
 import ./buckets
 import ./heapsort
 import ./insertion
+import ./order { is_same_except, is_sound }
 import ./partition { Split, partition }
 import ./pivot
 import ./presorted
@@ -25,6 +28,7 @@ pub fn sort<T: Any, E>(edit items: [T], before: fn(T, T) -> Bool fails E) fails 
 pub fn sort_without_buckets<T: Any, E>(edit items: [T], before: fn(T, T) -> Bool fails E) fails E {
   decreases depth(items.size) + 1
   claim is_permutation(items, old items)
+  claim if succeeds and is_sound(before) { items.sorted(before) }
   claim never panics except ["deep recursion"]
   claim terminates
 
@@ -73,6 +77,11 @@ fn sort_range<T: Any, E>(edit items: [T], whole: Range, before: fn(T, T) -> Bool
   require whole.end <= items.size
   decreases whole.depth()
   claim is_permutation(items, old items)
+  claim is_same_except(old items, items, whole.start, whole.end)
+  spec is_ready = is_sound(before)
+    and whole.keeps_floor(old items, before)
+    and whole.size() < whole.bucket_threshold
+  claim if succeeds and is_ready { whole.is_sorted_in(items, before) }
   claim never panics except ["deep recursion"]
   claim terminates
 
@@ -81,15 +90,28 @@ fn sort_range<T: Any, E>(edit items: [T], whole: Range, before: fn(T, T) -> Bool
     invariant is_permutation(items, old items)
     invariant whole.start <= range.start, range.end <= whole.end
     invariant range.chances <= whole.chances, range.bucket_threshold == whole.bucket_threshold
+    invariant is_same_except(old items, items, whole.start, whole.end)
+    invariant if is_ready { range.is_rest_of(whole, items, before) }
     decreases range.size()
 
     Range { start, end, .. } = range
-    if range.chances == 0 { return heapsort.sort(edit items[start..end], before) }
-    if range.may_be_sorted and presorted.try_finish(edit items[start..end], before) { return }
+    spec unsplit = items
+    if range.chances == 0 {
+      heapsort.sort(edit items[start..end], before)
+      proof if is_ready { stays_rest(unsplit, items, range, whole, before) }
+      return
+    }
+
+    if range.may_be_sorted and presorted.try_finish(edit items[start..end], before) {
+      proof if is_ready { stays_rest(unsplit, items, range, whole, before) }
+      return
+    }
 
     if range.size() >= range.bucket_threshold { return sort_by_buckets(edit items, range, before) }
 
     items.swap(start, start + pivot.choose(items[start..end], before))
+    proof if is_ready { stays_rest(unsplit, items, range, whole, before) }
+    spec pivoted = items
 
     // If this pivot ties with the earlier one, it has the range's least key, and every item with
     // that key is finished as soon as it's at the front.
@@ -97,6 +119,7 @@ fn sort_range<T: Any, E>(edit items: [T], whole: Range, before: fn(T, T) -> Bool
       // Clearing follows_pivot makes the next pass a split. Otherwise an inconsistent comparison
       // could have every pass set aside one item, which would take quadratic time.
       ties = gather_ties_with_first(edit items[start..end], before)
+      proof if is_ready { ties_are_done(pivoted, items, range, whole, ties, before) }
       range = Range { ..range, start: start + ties, follows_pivot: false, may_be_sorted: true }
       continue
     }
@@ -110,23 +133,40 @@ fn sort_range<T: Any, E>(edit items: [T], whole: Range, before: fn(T, T) -> Bool
     left = Range { ..range, end: middle, chances, may_be_sorted }
     right = Range { ..range, start: middle + 1, chances, follows_pivot: true, may_be_sorted }
 
+    proof if is_ready {
+      split_makes_sides(pivoted, items, range, whole, middle, before)
+    }
+
     if is_lopsided {
       for side in [left, right] {
-        invariant is_permutation(items, old items)
+        invariant is_permutation(items, old items),
+          is_same_except(old items, items, whole.start, whole.end)
+        invariant if is_ready { range.has_sides(whole, items, middle, before) }
 
         if side.size() > insertion.max_size {
+          spec unshuffled = items
           pivot.shuffle_sample(edit items[side.start..side.end])
+          proof if is_ready {
+            keeps_sides(unshuffled, items, side, range, whole, middle, before)
+          }
         }
       }
     }
 
     // Recursing only into the shorter side keeps the stack to log2 n levels.
     (shorter, longer) = if left.size() < right.size() { (left, right) } else { (right, left) }
+    spec sides = items
     sort_range(edit items, shorter, before)
+    proof if is_ready {
+      keeps_sides(sides, items, shorter, range, whole, middle, before)
+    }
+
     range = longer
   }
 
+  spec unsorted = items
   insertion.sort(edit items[range.start..range.end], before)
+  proof if is_ready { stays_rest(unsorted, items, range, whole, before) }
 }
 
 // Does the work of several levels of splits at once, and then sorts each bucket. It's a function of
@@ -136,6 +176,7 @@ fn sort_by_buckets<T: Any, E>(edit items: [T], range: Range, before: fn(T, T) ->
   require range.end <= items.size, range.size() >= range.bucket_threshold, range.chances > 0
   decreases range.depth() - 1
   claim is_permutation(items, old items)
+  claim is_same_except(old items, items, range.start, range.end)
   claim never panics except ["deep recursion"]
   claim terminates
 
@@ -147,6 +188,7 @@ fn sort_by_buckets<T: Any, E>(edit items: [T], range: Range, before: fn(T, T) ->
   // then needs one fewer.
   chances = max(0, range.chances - chosen.levels)
   for bucket in 0..chosen.buckets() {
+    invariant is_same_except(old items, items, range.start, range.end)
     invariant is_permutation(items, old items)
 
     start = range.start + starts[bucket]
@@ -194,16 +236,4 @@ fn gather_ties_with_first<T: Any, E>(edit items: [T], before: fn(T, T) -> Bool f
   })
 
   1 + split.boundary
-}
-
-// Whether the items that come before the one at `middle` are exactly those on its left.
-spec fn is_split_at<T: Any>(items: [T], middle: Size, before: fn(T, T) -> Bool) -> Bool {
-  middle < items.size and every at in 0..items.size {
-    at == middle or before(items[at], items[middle]) == (at < middle)
-  }
-}
-
-// Whether the items that the first one comes before are exactly those from `ties` on.
-spec fn are_ties_gathered<T: Any>(items: [T], ties: Size, before: fn(T, T) -> Bool) -> Bool {
-  every at in 1..items.size { before(items[0], items[at]) == (at >= ties) }
 }
