@@ -3,6 +3,7 @@
 part proofs/splitters
 
 import random
+import ./order { is_sound }
 import ./quicksort
 
 const max_levels = 10
@@ -38,6 +39,7 @@ pub fn choose<T: Any, E>(edit items: [T], before: fn(T, T) -> Bool fails E) -> S
   decreases quicksort.depth(items.size) + 2
   claim is_permutation(items, old items)
   claim if succeeds { result.buckets() * items_per_bucket <= items.size }
+  claim if succeeds and is_sound(before) { items[items.size - result.count()..].sorted(before) }
   claim never panics except ["deep recursion"]
   claim terminates
 
@@ -57,8 +59,9 @@ pub fn choose<T: Any, E>(edit items: [T], before: fn(T, T) -> Bool fails E) -> S
   pivots = find_common(items[..size], most.count(), edit places, before) else most
   if not pivots.are_common {
     for i in 0..pivots.count() {
-      invariant every k in 0..i { places[k] < size }
+      invariant every k in 0..i { places[k] == (k + 1) * samples_per_bucket }
 
+      proof evenly_spaced(i + 1, pivots.buckets())
       places[i] = u16((i + 1) * size / pivots.buckets())
     }
   }
@@ -66,7 +69,15 @@ pub fn choose<T: Any, E>(edit items: [T], before: fn(T, T) -> Bool fails E) -> S
   prove pivots.buckets() <= most.buckets()
   prove every k in 0..pivots.count() { places[k] < size }
   first = items.size - pivots.count()
-  for i in 0..pivots.count() { items.swap(places[i], first + i) }
+  spec sample = items[..size]
+  prove are_apart(places, pivots.count(), 1)
+  for i in 0..pivots.count() {
+    invariant every k in 0..i { identical(items[first + k], sample[places[k]]) }
+    invariant every k in i..pivots.count() { identical(items[places[k]], sample[places[k]]) }
+
+    items.swap(places[i], first + i)
+  }
+
   pivots
 }
 
@@ -82,6 +93,7 @@ fn find_common<T: Any, E>(
   claim if succeeds and result is some(pivots) {
     pivots.are_common
       and pivots.levels <= limit.bit_width()
+      and are_apart(places, pivots.count(), 1)
       and every k in 0..pivots.count() { places[k] < sample.size }
   }
 
@@ -92,6 +104,7 @@ fn find_common<T: Any, E>(
   for at in 1..=sample.size {
     invariant 0 <= keys <= limit, 0 <= covered <= run < at, keys > 0 or covered == 0
     invariant every k in 0..keys { places[k] + 2 <= run }
+    invariant are_apart(places, keys, 2)
 
     if at < sample.size and not before(sample[run], sample[at]) { continue }
     if at - run >= 2 and keys < limit {
@@ -109,9 +122,12 @@ fn find_common<T: Any, E>(
   pivots = Splitters { levels: keys.bit_width(), are_common: true }
   doubled = pivots.count() - keys
   prove 0 <= doubled < keys
+  spec runs = places
   for i in reverse 0..pivots.count() {
-    invariant every k in 0..min(i, keys) { places[k] + 2 <= sample.size }
-    invariant every k in i..pivots.count() { places[k] < sample.size }
+    invariant every k in 0..i { places[k] == runs[k] }
+    invariant every k in i..pivots.count() {
+      places[k] == if k < 2 * doubled { runs[k / 2] + k % 2 } else { runs[k - doubled] }
+    }
 
     places[i] = if i < 2 * doubled { places[i / 2] + u16(i % 2) } else { places[i - doubled] }
   }
@@ -137,6 +153,12 @@ pub fn note_buckets<T: Any, E>(
     every i in 0..batch_size { 0 <= buckets[i] <= pivots.size }
   }
 
+  claim if succeeds {
+    every i in 0..batch_size {
+      (ties_only and buckets[i] == 0) or belongs(batch[i], buckets[i], pivots, ties_only, before)
+    }
+  }
+
   claim never panics
   claim terminates
 
@@ -144,6 +166,7 @@ pub fn note_buckets<T: Any, E>(
   middle = pivots[step - 1]
   for i in 0..batch_size {
     invariant every k in 0..i { is_first_of(buckets[k], step, pivots.size) }
+    invariant every k in 0..i { is_among(batch[k], buckets[k], step, pivots, before) }
 
     buckets[i] = unless(before(batch[i], middle), step)
   }
@@ -154,6 +177,7 @@ pub fn note_buckets<T: Any, E>(
       step < max_buckets,
       ahead + batch_size * step <= batch_size * max_buckets
     invariant every k in 0..batch_size { is_first_of(buckets[k], step, pivots.size) }
+    invariant every k in 0..batch_size { is_among(batch[k], buckets[k], step, pivots, before) }
     decreases step
 
     step /= 2
@@ -163,12 +187,14 @@ pub fn note_buckets<T: Any, E>(
     for at in 0..batch_size by prefetch_interval {
       invariant ahead <= first_ahead + at
       invariant every k in 0..at { is_first_of(buckets[k], step, pivots.size) }
+      invariant every k in 0..at { is_among(batch[k], buckets[k], step, pivots, before) }
       invariant every k in at..batch_size { buckets[k] == outer[k] }
 
       if ahead < 2 * batch_size { batch.prefetch(ahead) }
       ahead += 1
       for offset in 0..prefetch_interval {
         invariant every k in 0..at + offset { is_first_of(buckets[k], step, pivots.size) }
+        invariant every k in 0..at + offset { is_among(batch[k], buckets[k], step, pivots, before) }
         invariant every k in at + offset..batch_size { buckets[k] == outer[k] }
 
         i = at + offset
@@ -183,6 +209,11 @@ pub fn note_buckets<T: Any, E>(
   if ties_only {
     for i in 0..batch_size {
       invariant every k in 0..batch_size { 0 <= buckets[k] <= pivots.size }
+      invariant every k in 0..i {
+        buckets[k] == 0 or belongs(batch[k], buckets[k], pivots, true, before)
+      }
+
+      invariant every k in i..batch_size { is_among(batch[k], buckets[k], 1, pivots, before) }
 
       if buckets[i] > 0 and before(pivots[buckets[i] - 1], batch[i]) { buckets[i] = 0 }
     }
@@ -194,4 +225,35 @@ inline fn unless(condition: Bool, amount: Int) -> Int {
   claim result == if condition { 0 } else { amount }
 
   amount & (Int(condition) - 1)
+}
+
+// Whether an item can go in this bucket: between the pivots on each side of it, or with
+// `ties_only`, among the ties of the pivot that it follows.
+pub spec fn belongs<T: Any>(
+  item: T,
+  bucket: Int,
+  pivots: [T],
+  ties_only: Bool,
+  before: fn(T, T) -> Bool,
+) -> Bool {
+  if ties_only {
+    0 < bucket <= pivots.size
+      and not before(item, pivots[bucket - 1])
+      and not before(pivots[bucket - 1], item)
+  } else {
+    is_among(item, bucket, 1, pivots, before)
+  }
+}
+
+// Whether an item is between the pivots on each side of `width` buckets.
+spec fn is_among<T: Any>(
+  item: T,
+  first: Int,
+  width: Int,
+  pivots: [T],
+  before: fn(T, T) -> Bool,
+) -> Bool {
+  0 <= first < first + width <= pivots.size + 1
+    and (first == 0 or not before(item, pivots[first - 1]))
+    and (first + width > pivots.size or before(item, pivots[first + width - 1]))
 }

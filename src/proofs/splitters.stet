@@ -1,6 +1,18 @@
-// Why the searches among the pivots stay in range.
+// Why the pivots are in order, and the searches among them stay in range.
 
 part of splitters
+
+// Whether each of the first `count` places is at least `gap` after those before it.
+spec fn are_apart(places: [u16], count: Int, gap: Int) -> Bool {
+  count <= places.size and every k in 0..count {
+    every j in 0..k { places[j] + gap <= places[k] }
+  }
+}
+
+proof fn evenly_spaced(nth: Int, buckets: Int) {
+  require buckets > 0, nth > 0
+  claim nth * (buckets * samples_per_bucket) / buckets == nth * samples_per_bucket
+}
 
 // Whether a search that has `width` buckets left to choose from could be at this one.
 spec fn is_first_of(bucket: Int, width: Int, pivots: Int) -> Bool {
