@@ -1,8 +1,9 @@
 // Collects each bucket's items in blocks of one size, and then moves the blocks to their places.
 
 part proofs/blocks
+part proofs/block_contents
 
-import ./splitters { batch_size, max_buckets }
+import ./splitters { batch_size, belongs, max_buckets }
 
 const min_size = 32
 pub const max_blocks = 1 << 15
@@ -52,6 +53,10 @@ pub fn Blocks.deal<T: Any, E>(
     @has_labels_below(pivots.size + 1) and @full * @size <= items.size
   }
 
+  claim if succeeds {
+    are_dealt(items[..@full * @size], @labels, @size, pivots, ties_only, before)
+  }
+
   claim never panics
   claim terminates
 
@@ -69,11 +74,14 @@ pub fn Blocks.deal<T: Any, E>(
   }
 
   proof dealing_starts(@labels, heads, count, size)
+  proof filling_starts(items, @labels, heads, size, pivots, ties_only, before)
   skipped = if ties_only { 0 } else { -1 }
   var buckets = [0; batch_size]
   for start in count * size..=items.size - batch_size by batch_size {
     invariant is_dealing(@labels, heads, opened, count, size)
+    invariant is_permutation(items, old items)
     invariant opened + in_open_blocks(heads, size) <= min(start, items.size)
+    invariant is_filled(items, @labels, heads, size, pivots, ties_only, before)
 
     splitters.note_buckets(
       items[start..start + batch_size],
@@ -83,15 +91,23 @@ pub fn Blocks.deal<T: Any, E>(
       before,
     )
 
+    spec noted = items
+
     // With a fixed count this loop would be unrolled, to tens of KB of code for each comparison.
     for i in start..min(start + batch_size, items.size) {
       invariant is_dealing(@labels, heads, opened, count, size)
+      invariant is_permutation(items, old items)
       invariant opened + in_open_blocks(heads, size) <= i
+      invariant is_filled(items, @labels, heads, size, pivots, ties_only, before)
+      invariant every k in i..items.size { identical(items[k], noted[k]) }
 
       bucket = buckets[i - start]
       if bucket == skipped { continue }
 
       proof dealing_goes_on(@labels, heads, opened, count, size, bucket, items.size)
+      proof filling_goes_on(
+        items, @labels, heads, opened, size, i, bucket, pivots, ties_only, before,
+      )
       at = heads[bucket]
       items.prefetch(at + 1)
       items.swap(i, at)
@@ -105,10 +121,14 @@ pub fn Blocks.deal<T: Any, E>(
     }
   }
 
-  prove is_dealing(@labels, heads, opened, count, size)
+  prove is_permutation(items, old items), is_dealing(@labels, heads, opened, count, size)
   proof dealing_ends(@labels, heads, opened, count, size, items.size)
   @full = opened / size - count
+  spec (filled, gapped) = (items, @labels)
   @close_gaps(edit items[..opened])
+  proof filling_ends(
+    filled, gapped, heads, items, @labels, opened, @full, size, pivots, ties_only, before,
+  )
 }
 
 // Swaps the open blocks that are among the full ones with the last of those.
@@ -116,16 +136,19 @@ fn Blocks.close_gaps<T: Any>(edit self, edit items: [T]) {
   proved require items.size / @size < max_blocks
   proved require full_among(@labels[..items.size / @size]) == @full
   claim is_permutation(items, old items)
+  claim follow_labels(old items, old @labels, items, @labels, @size)
   claim @size == old @size, @full == old @full
   claim is_permutation(@labels, old @labels), every k in 0..@full { @labels[k] != no_bucket }
   claim never panics
   claim terminates
 
+  proof labels_stay(items, @labels, @size)
   var last = items.size / @size
   for block in 0..@full {
     invariant is_permutation(items, old items), is_permutation(@labels, old @labels)
     invariant block <= last <= items.size / @size, full_among(@labels[block..last]) == @full - block
     invariant every k in 0..block { @labels[k] != no_bucket }
+    invariant follow_labels(old items, old @labels, items, @labels, @size)
 
     if @labels[block] != no_bucket { continue }
 
@@ -138,8 +161,9 @@ fn Blocks.close_gaps<T: Any>(edit self, edit items: [T]) {
       last -= 1
     }
 
-    spec unswapped = @labels
+    spec (unmoved, unswapped) = (items, @labels)
     @swap(edit items, block, last, next: last - 1)
+    proof labels_go_on(old items, old @labels, unmoved, unswapped, items, @labels, @size)
     prove @labels[block + 1..last] == unswapped[block + 1..last]
   }
 }
@@ -291,6 +315,7 @@ inline fn Blocks.swap<T: Any>(edit self, edit items: [T], a: Size, b: Size, next
   proved require items.size / @size < max_blocks, max(a, b) < items.size / @size
   proved require -1 <= next <= items.size / @size
   claim is_permutation(items, old items)
+  claim follow_labels(old items, old @labels, items, @labels, @size)
   claim @size == old @size, @full == old @full, @labels == (old @labels).swapped(a, b)
   claim never panics
 
@@ -299,18 +324,27 @@ inline fn Blocks.swap<T: Any>(edit self, edit items: [T], a: Size, b: Size, next
     block_is_inside(b, @size, items.size)
   }
 
+  proof {
+    scale(a, b, @size)
+    scale(b, a, @size)
+  }
+
   proof if next > 0 { block_is_inside(next - 1, @size, items.size) }
   swap_ranges(edit items, a * @size, b * @size, @size, next: next * @size)
   @labels.swap(a, b)
+  proof labels_swap(old items, old @labels, items, a, b, @size)
 }
 
 // Swaps `size` items at a with those at b, while it prefetches as many at `next`.
 inline fn swap_ranges<T: Any>(edit items: [T], a: Size, b: Size, size: Size, next: Int) {
   proved require a + size <= items.size, b + size <= items.size, next <= items.size
   claim is_permutation(items, old items)
+  claim if a == b or a + size <= b or b + size <= a { are_swapped(old items, items, a, b, size) }
   claim never panics
 
   for i in 0..size {
+    invariant if a == b or a + size <= b or b + size <= a { are_swapped(old items, items, a, b, i) }
+
     items.prefetch(next + i)
     items.swap(a + i, b + i)
   }
@@ -329,4 +363,23 @@ pub spec fn are_starts(starts: [Size], size: Int) -> Bool {
     and every c in 0..starts.size {
       every b in 0..c { starts[b] < starts[c] }
     }
+}
+
+// Whether each item belongs in the bucket that its block is labeled with.
+pub spec fn are_dealt<T: Any>(
+  items: [T],
+  labels: [u16],
+  size: BlockSize,
+  pivots: [T],
+  ties_only: Bool,
+  before: fn(T, T) -> Bool,
+) -> Bool {
+  every at in 0..items.size {
+    belongs(items[at], label_at(labels, at, size), pivots, ties_only, before)
+  }
+}
+
+// The label of the block that an item is in.
+pub spec fn label_at(labels: [u16], at: Int, size: BlockSize) -> Int {
+  Int(labels.get(at / size) else no_bucket)
 }
