@@ -2,6 +2,7 @@
 
 part proofs/blocks
 part proofs/block_contents
+part proofs/block_layout
 
 import ./splitters { batch_size, belongs, max_buckets }
 
@@ -175,6 +176,7 @@ pub fn Blocks.insert<T: Any>(edit self, edit items: [T], edit starts: [Size]) {
   proved require items.size / @size < max_blocks, @has_labels_below(starts.size)
   proved require are_starts(starts, items.size - @full * @size)
   claim is_permutation(items, old items)
+  claim (old self).are_inserted(old items, old starts, items, starts)
   claim are_starts(starts, items.size)
   claim never panics
   claim terminates
@@ -186,12 +188,15 @@ pub fn Blocks.insert<T: Any>(edit self, edit items: [T], edit starts: [Size]) {
 
   var counts = [u16(0); max_buckets], ends = [u16(0); max_buckets]
   moving = @label_with_places(starts, edit counts, edit ends)
+  spec places = @labels
   @move_to_labels(edit items[..moving * size])
+  proof moving_lays_out(old items, places, items, @labels, moving, owners, starts, size)
 
   // The rounding left a few loose items just after the blocks that they have to go before.
   for bucket in reverse 0..starts.size {
     invariant is_permutation(items, old items)
     invariant every b in 0..bucket { starts[b] == (old starts)[b] }
+    invariant is_laid_out(old items, items, owners, old starts, bucket, size)
     invariant every b in bucket..starts.size {
       starts[b] == (old starts)[b] + items_before(owners, b, size)
     }
@@ -200,11 +205,14 @@ pub fn Blocks.insert<T: Any>(edit self, edit items: [T], edit starts: [Size]) {
     end = ends[bucket] * size
     start = end - counts[bucket] * size
     overhang = starts[bucket] % size
+    spec overhung = items
     swap_ranges(edit items, start, end, overhang, next: start)
+    proof overhang_moves(old items, overhung, items, owners, old starts, bucket, size)
     starts[bucket] = start + overhang
   }
 
   proof items_before_rise(owners, starts.size, size)
+  proof layout_is_done(old self, old items, old starts, items, starts)
 }
 
 // Labels each block that has to move with its place, and returns how many those are. It writes how
@@ -230,6 +238,7 @@ fn Blocks.label_with_places(
   }
 
   claim is_arrangement(@labels[..result])
+  claim are_places(@labels, result, owners, cuts)
   claim never panics
   claim terminates
 
@@ -289,22 +298,29 @@ fn Blocks.move_to_labels<T: Any>(edit self, edit items: [T]) {
   spec blocks = items.size / old @size
   proved require items.size / @size < max_blocks, is_arrangement(@labels[..items.size / @size])
   claim is_permutation(items, old items)
+  claim follow_labels(old items, old @labels, items, @labels, old @size)
+  claim every k in 0..blocks { @labels[k] == k }
   claim never panics
   claim terminates
 
+  proof labels_stay(items, @labels, @size)
   for block in 0..items.size / @size {
     invariant is_permutation(items, old items), is_arrangement(@labels[..blocks])
-    invariant @size == old @size
+    invariant @size == old @size, follow_labels(old items, old @labels, items, @labels, @size)
+    invariant every k in 0..block { @labels[k] == k }
 
     while @labels[block] != block {
       invariant is_permutation(items, old items), is_arrangement(@labels[..blocks])
-      invariant @size == old @size
+      invariant @size == old @size, follow_labels(old items, old @labels, items, @labels, @size)
+      invariant every k in 0..block { @labels[k] == k }
       decreases misplaced(@labels[..blocks])
 
       to = Int(@labels[block])
       spec places = @labels[..blocks]
       proof swap_places_one(places, block)
+      spec (unmoved, unswapped) = (items, @labels)
       @swap(edit items, block, to, next: @labels[to])
+      proof labels_go_on(old items, old @labels, unmoved, unswapped, items, @labels, @size)
       prove @labels[..blocks] == places.swapped(block, to)
     }
   }
@@ -382,4 +398,73 @@ pub spec fn are_dealt<T: Any>(
 // The label of the block that an item is in.
 pub spec fn label_at(labels: [u16], at: Int, size: BlockSize) -> Int {
   Int(labels.get(at / size) else no_bucket)
+}
+
+// Whether each bucket now has items from its own blocks, and then its loose items in their order.
+pub spec fn Blocks.are_inserted<T: Any>(
+  self,
+  was: [T],
+  was_starts: [Size],
+  now: [T],
+  starts: [Size],
+) -> Bool {
+  opaque
+  every b in 0..starts.size {
+    every at in 0..now.size { @is_inserted(now[at], at, b, was, was_starts, starts) }
+  }
+}
+
+pub spec fn Blocks.is_inserted<T: Any>(
+  self,
+  item: T,
+  at: Int,
+  bucket: Size,
+  was: [T],
+  was_starts: [Size],
+  starts: [Size],
+) -> Bool {
+  if starts.size != was_starts.size { return false }
+  if not is_in_bucket(at, bucket, starts) { return true }
+
+  dealt = @full * @size
+  loose = loose_place(at, bucket, was_starts, starts, dealt)
+  if loose < was_starts[bucket] { return was_dealt(item, bucket, was, @labels, dealt, @size) }
+  dealt + loose < was.size and identical(item, was[dealt + loose])
+}
+
+// A bucket's places include that of the next one's pivot.
+pub spec fn is_in_bucket(at: Int, bucket: Int, starts: [Size]) -> Bool {
+  0 <= bucket < starts.size
+    and starts[bucket] <= at
+    and (bucket + 1 == starts.size or at < starts[bucket + 1])
+}
+
+// Where a loose item of this bucket was among the loose ones, before `dealt` items were inserted.
+pub spec fn loose_place(
+  at: Int,
+  bucket: Size,
+  was_starts: [Size],
+  starts: [Size],
+  dealt: Int,
+) -> Int {
+  at
+    - if bucket + 1 < min(starts.size, was_starts.size) {
+      starts[bucket + 1] - was_starts[bucket + 1]
+    } else {
+      dealt
+    }
+}
+
+// Whether an item is one of the first `dealt`, in a block of this bucket.
+pub spec fn was_dealt<T: Any>(
+  item: T,
+  bucket: Int,
+  items: [T],
+  labels: [u16],
+  dealt: Int,
+  size: BlockSize,
+) -> Bool {
+  any from in 0..items.size {
+    from < dealt and identical(item, items[from]) and label_at(labels, from, size) == bucket
+  }
 }
