@@ -14,6 +14,7 @@ part proofs/buckets
 
 import ./blocks { Blocks, are_starts }
 import ./merge
+import ./order { chain, is_pivot, is_sound }
 import ./quicksort
 import ./splitters { Splitters, max_buckets }
 
@@ -29,11 +30,20 @@ pub fn partition<T: Any, E>(
   require items.size >= 2 * splitters.items_per_bucket
   decreases quicksort.depth(items.size) + 3
   claim is_permutation(items, old items)
+  claim if succeeds and is_sound(before) {
+    if result.are_common {
+      items.sorted(before)
+    } else {
+      every b in 1..result.buckets() { is_pivot(items, starts[b] - 1, before) }
+    }
+  }
+
   claim if succeeds { are_starts(starts[..result.buckets()], items.size) }
   claim never panics except ["deep recursion"]
   claim terminates
 
   chosen = splitters.choose(edit items, before)
+  spec chosen_pivots = items[items.size - chosen.count()..]
   var dealt = Blocks { size: blocks.size_for(items.size) }
   proof blocks_have_room(items.size, chosen.buckets(), dealt.size)
   items.edit_split(items.size - chosen.count(), (edit others, pivots) => {
@@ -42,7 +52,21 @@ pub fn partition<T: Any, E>(
 
   prove is_permutation(items, old items)
   sort_loose(edit items[dealt.full * dealt.size..], edit starts[..chosen.buckets()], before)
+  spec (uninserted, apart, cuts) = (dealt, items, starts[..chosen.buckets()])
   dealt.insert(edit items, edit starts[..chosen.buckets()])
+  proof if is_sound(before) {
+    buckets_are_in_order(
+      uninserted,
+      apart,
+      cuts,
+      items,
+      starts[..chosen.buckets()],
+      chosen_pivots,
+      chosen.are_common,
+      before,
+    )
+  }
+
   chosen
 }
 
@@ -52,6 +76,12 @@ fn sort_loose<T: Any, E>(edit loose: [T], edit starts: [Size], before: fn(T, T) 
   require 2 <= starts.size <= loose.size + 1
   decreases quicksort.depth(loose.size) + 2
   claim is_permutation(loose, old loose)
+  spec pivots = (old loose)[loose.size - (starts.size - 1)..]
+  spec is_ready = is_sound(before) and pivots.sorted(before)
+  claim if succeeds and is_ready {
+    loose.sorted(before) and follow_pivots(starts, loose, pivots, before)
+  }
+
   claim if succeeds { are_starts(starts, loose.size) }
   claim never panics except ["deep recursion"]
   claim terminates
@@ -64,11 +94,27 @@ fn sort_loose<T: Any, E>(edit loose: [T], edit starts: [Size], before: fn(T, T) 
   starts[0] = 0
   for bucket in 1..starts.size {
     invariant 0 <= below <= first_pivot, are_starts(starts[..bucket], below + bucket - 1)
+    invariant starts[bucket - 1] == below + bucket - 1
+    invariant if is_ready {
+      every b in 1..bucket {
+        is_cut_for(pivots[b - 1], loose[..first_pivot], starts[b] - b, before)
+      }
+    }
 
     pivot = loose[first_pivot + bucket - 1]
+    proof if is_ready and bucket > 1 and below > 0 {
+      chain(pivots[bucket - 2], pivot, loose[below - 1], before)
+    }
+
     below += loose[below..first_pivot].partition_point(item => before(item, pivot))
     starts[bucket] = below + bucket
   }
 
+  spec unmerged = loose
   merge.merge(edit loose, first_pivot, before)
+  prove if is_ready { follow_pivots(starts, loose, pivots, before) } by {
+    prove every b in 1..starts.size { ties(loose[starts[b] - 1], pivots[b - 1], before) } by {
+      pivot_lands(unmerged, loose, first_pivot, b - 1, starts[b] - b, before)
+    }
+  }
 }

@@ -68,3 +68,10 @@ pub proof fn moves_within<T: Any>(was: [T], now: [T], start: Size, end: Size) {
       == now[..start].count_of(item) + now[start..end].count_of(item) + now[end..].count_of(item)
   }
 }
+
+// Whether the item at `at` is in its final place, with each other item on the right side of it.
+pub spec fn is_pivot<T: Any>(items: [T], at: Int, before: fn(T, T) -> Bool) -> Bool {
+  0 <= at < items.size and every k in 0..items.size {
+    (k >= at or not before(items[at], items[k])) and (k <= at or not before(items[k], items[at]))
+  }
+}
