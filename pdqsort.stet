@@ -4,6 +4,7 @@
 
 pub module
 
+import ./src/order { is_sound }
 import ./src/quicksort
 
 // Sorts the items in place. `before(a, b)` returns true if `a` has to come before `b`, so compare
@@ -16,6 +17,7 @@ import ./src/quicksort
 // If `before` is inconsistent, or fails, the items are left in some order, and all are still there.
 pub fn sort<T: Any, E>(edit items: [T], before: fn(T, T) -> Bool fails E) fails E {
   claim is_permutation(items, old items)
+  claim if succeeds and is_sound(before) { items.sorted(before) }
   claim never panics except ["deep recursion"]
   claim terminates
   claim never allocates

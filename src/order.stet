@@ -13,6 +13,14 @@ pub spec fn is_sound<T: Any>(before: fn(T, T) -> Bool) -> Bool {
   }
 }
 
+// So `is_sound` doesn't ask too much, and a claim that depends on it says something.
+pub proof fn keys_are_sound<T: Any>(key: fn(T) -> (Int, Int)) {
+  claim is_sound<T>((a, b) => key(a) < key(b)), is_sound<T>((a, b) => key(a) > key(b))
+
+  unfold is_sound<T>((a, b) => key(a) < key(b))
+  unfold is_sound<T>((a, b) => key(a) > key(b))
+}
+
 pub proof fn one_way<T: Any>(a: T, b: T, before: fn(T, T) -> Bool) {
   require is_sound(before)
   claim not before(a, b) or not before(b, a)

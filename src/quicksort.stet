@@ -16,6 +16,7 @@ const min_bucket_threshold = 2 * splitters.items_per_bucket
 
 pub fn sort<T: Any, E>(edit items: [T], before: fn(T, T) -> Bool fails E) fails E {
   claim is_permutation(items, old items)
+  claim if succeeds and is_sound(before) { items.sorted(before) }
   claim never panics except ["deep recursion"]
   claim terminates
 
@@ -78,9 +79,7 @@ fn sort_range<T: Any, E>(edit items: [T], whole: Range, before: fn(T, T) -> Bool
   decreases whole.depth()
   claim is_permutation(items, old items)
   claim is_same_except(old items, items, whole.start, whole.end)
-  spec is_ready = is_sound(before)
-    and whole.keeps_floor(old items, before)
-    and whole.size() < whole.bucket_threshold
+  spec is_ready = is_sound(before) and whole.keeps_floor(old items, before)
   claim if succeeds and is_ready { whole.is_sorted_in(items, before) }
   claim never panics except ["deep recursion"]
   claim terminates
@@ -107,7 +106,11 @@ fn sort_range<T: Any, E>(edit items: [T], whole: Range, before: fn(T, T) -> Bool
       return
     }
 
-    if range.size() >= range.bucket_threshold { return sort_by_buckets(edit items, range, before) }
+    if range.size() >= range.bucket_threshold {
+      sort_by_buckets(edit items, range, before)
+      proof if is_ready { stays_rest(unsplit, items, range, whole, before) }
+      return
+    }
 
     items.swap(start, start + pivot.choose(items[start..end], before))
     proof if is_ready { stays_rest(unsplit, items, range, whole, before) }
@@ -177,6 +180,7 @@ fn sort_by_buckets<T: Any, E>(edit items: [T], range: Range, before: fn(T, T) ->
   decreases range.depth() - 1
   claim is_permutation(items, old items)
   claim is_same_except(old items, items, range.start, range.end)
+  claim if succeeds and is_sound(before) { range.is_sorted_in(items, before) }
   claim never panics except ["deep recursion"]
   claim terminates
 
@@ -187,14 +191,23 @@ fn sort_by_buckets<T: Any, E>(edit items: [T], range: Range, before: fn(T, T) ->
   // Each level costs a chance, as if it were lopsided. If it wasn't, it halved the range, which
   // then needs one fewer.
   chances = max(0, range.chances - chosen.levels)
+  spec places = starts[..chosen.buckets()]
   for bucket in 0..chosen.buckets() {
     invariant is_same_except(old items, items, range.start, range.end)
+    invariant if is_sound(before) {
+      has_buckets(items[range.start..range.end], places, bucket, before)
+    }
+
     invariant is_permutation(items, old items)
 
     start = range.start + starts[bucket]
     end = if bucket < chosen.count() { range.start + starts[bucket + 1] - 1 } else { range.end }
     part = Range { ..range, start, end, chances, follows_pivot: bucket > 0, may_be_sorted: true }
+    spec unsorted = items
     sort_range(edit items, part, before)
+    proof if is_sound(before) {
+      bucket_is_done(unsorted, items, range, part, places, bucket, before)
+    }
   }
 }
 

@@ -2,7 +2,8 @@
 
 part of quicksort
 
-import ../order { chain, moves_within, one_way }
+import ../blocks { are_starts }
+import ../order { chain, is_pivot, moves_within, one_way }
 
 // Whether the items that come before the one at `middle` are exactly those on its left.
 spec fn is_split_at<T: Any>(items: [T], middle: Size, before: fn(T, T) -> Bool) -> Bool {
@@ -138,4 +139,63 @@ proof fn keeps_sides<T: Any>(
   claim range.has_sides(whole, now, middle, before)
 
   moves_within(was, now, side.start, side.end)
+}
+
+// Whether the buckets are in order, and the first few of them are `done`.
+spec fn has_buckets<T: Any>(
+  items: [T],
+  starts: [Size],
+  done: Int,
+  before: fn(T, T) -> Bool,
+) -> Bool {
+  (every b in 1..starts.size { is_pivot(items, starts[b] - 1, before) })
+    and every i in 0..min(items.size, starts.get(done) else items.size) {
+      every j in 0..i { not before(items[i], items[j]) }
+    }
+}
+
+proof fn bucket_is_done<T: Any>(
+  was: [T],
+  now: [T],
+  range: Range,
+  part: Range,
+  starts: [Size],
+  bucket: Size,
+  before: fn(T, T) -> Bool,
+) {
+  require is_sound(before),
+    range.end <= was.size,
+    are_starts(starts, range.size()),
+    bucket < starts.size
+  require part.start == range.start + starts[bucket]
+  require part.end
+    == if bucket + 1 < starts.size { range.start + starts[bucket + 1] - 1 } else { range.end }
+  require is_permutation(now, was),
+    is_same_except(was, now, part.start, part.end),
+    part.is_sorted_in(now, before)
+  require has_buckets(was[range.start..range.end], starts, bucket, before)
+  claim has_buckets(now[range.start..range.end], starts, bucket + 1, before)
+
+  spec (from, to) = (was[range.start..range.end], now[range.start..range.end])
+  spec (start, end) = (part.start - range.start, part.end - range.start)
+  moves_within(was, now, part.start, part.end)
+  prove is_same_except(from, to, start, end)
+  prove every at in start..end {
+    any k in start..end { identical(to[at], from[k]) }
+  } by {
+    prove any k in part.start..part.end {
+      identical(now[range.start + at], was[k]) and identical(was[k], from[k - range.start])
+    }
+  }
+
+  prove every b in 1..starts.size { is_pivot(to, starts[b] - 1, before) } by {
+    prove is_pivot(from, starts[b] - 1, before), not start <= starts[b] - 1 < end
+  }
+
+  prove every i in start..end {
+    every j in 0..start { not before(to[i], to[j]) }
+  } by {
+    prove is_pivot(to, start - 1, before)
+    chain(to[j], to[start - 1], to[i], before)
+  }
 }
