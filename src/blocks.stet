@@ -1,4 +1,7 @@
 // Collects each bucket's items in blocks of one size, and then moves the blocks to their places.
+//
+// A function with a `proved require` mustn't be `pub`, or every user's release would prove it
+// again.
 
 part proofs/blocks
 part proofs/block_contents
@@ -38,7 +41,7 @@ pub fn size_for(count: Size) -> BlockSize {
 // There's no spare memory for the buckets' open blocks, so the first items make room: they're never
 // dealt, and each item that is dealt changes places with one of them. That leaves a stretch of
 // loose items behind the reader, which new blocks are cut from.
-pub fn Blocks.deal<T: Any, E>(
+internal fn Blocks.deal<T: Any, E>(
   edit self,
   edit items: [T],
   pivots: [T],
@@ -171,7 +174,7 @@ fn Blocks.close_gaps<T: Any>(edit self, edit items: [T]) {
 
 // Moves each bucket's full blocks in among the loose items, which stay in order. `starts` says how
 // many of those go before each bucket's blocks, and is changed to where the blocks then start.
-pub fn Blocks.insert<T: Any>(edit self, edit items: [T], edit starts: [Size]) {
+internal fn Blocks.insert<T: Any>(edit self, edit items: [T], edit starts: [Size]) {
   require 0 < starts.size <= max_buckets
   proved require items.size / @size < max_blocks, @has_labels_below(starts.size)
   proved require are_starts(starts, items.size - @full * @size)

@@ -140,7 +140,7 @@ fn find_common<T: Any, E>(
 //
 // The searches go a level at a time, with no branch on a comparison, so that none waits for
 // another. Meanwhile the next batch is prefetched, a little at a time.
-pub fn note_buckets<T: Any, E>(
+internal fn note_buckets<T: Any, E>(
   batch: [T],
   pivots: [T],
   ties_only: Bool,

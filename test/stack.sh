@@ -1,9 +1,11 @@
 #!/bin/sh
-# Measures how much stack a sort takes in an optimized build, on every shape and on hostile keys.
+# Measures how much stack a sort takes, on every shape and on hostile keys.
+#
+# It makes a release, so it also shows that a user's doesn't have to repeat the package's proofs.
 set -eu
 
 out=$PWD/tmp/stack
-programs/stet.sh build --lib c stack/sorts.stet -o "$out"
+programs/stet.sh release --lib c stack/sorts.stet -o "$out"
 cc -O2 -iquote "$out" programs/stack/host.c "$out/sorts_rt.c" "$out/libsorts.a" -pthread -lm \
   -o "$out/host"
 "$out/host"
