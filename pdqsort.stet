@@ -15,7 +15,7 @@ import ./src/quicksort
 // linear time.
 //
 // If `before` is inconsistent, or fails, the items are left in some order, and all are still there.
-pub fn sort<T: Any, E>(edit items: [T], before: fn(T, T) -> Bool fails E) fails E {
+pub fn sort<T: Any, E>(edit items: [T], before: fn(T, T) -> Bool fails E) fails E uses nothing {
   claim is_permutation(items, old items)
   claim if succeeds and is_sound(before) { items.sorted(before) }
   claim never panics except ["deep recursion"]
