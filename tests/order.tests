@@ -53,3 +53,27 @@ test "items needn't be copyable, and may borrow" {
   pdqsort.sort(edit airports, (a, b) => a < b)
   expect airports == ["EGLL", "KSEA", "LOWI"]
 }
+
+// The proof of the order leaves out these three kinds of comparison.
+test "floats are sorted if none is a NaN" {
+  keys = each(Shape.all).keys(each(700, 66_000))
+  var speeds = keys.map(key => F64(key) / 4.0)
+  pdqsort.sort(edit speeds, (a, b) => a < b)
+  expect speeds == keys.sorted().map(key => F64(key) / 4.0)
+}
+
+test "row numbers are sorted by what they look up" {
+  keys = each(Shape.all).keys(each(700, 66_000))
+  var rows = List.filled_by(keys.size, row => row)
+  pdqsort.sort(edit rows, (a, b) => keys[a] < keys[b])
+  expect rows.map(row => keys[row]) == keys.sorted()
+}
+
+data Canceled {}
+
+test "a comparison that could fail sorts the keys if it doesn't" {
+  var keys = each(Shape.all).keys(each(700, 66_000))
+  expected = keys.sorted()
+  pdqsort.sort(edit keys, (a, b) => if a == 1 << 50 { fail Canceled {} } else { a < b })
+  expect keys == expected
+}
