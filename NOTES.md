@@ -15,6 +15,7 @@
 4. A column that's already in order, or has only a few different values, takes close to linear time.
 5. The sort works in place, so it needs no memory beyond a little stack.
 6. A million entries are reordered in a fraction of a second.
+7. The same input always gives the same result.
 
 ## Other rules
 - In the demo, a second click on a heading turns the order around, and an unknown heading exits with

@@ -31,7 +31,8 @@ before `b`, so compare with `<`, or with `>` for the largest first.
 - Items that tie may change places, but the same input always gives the same result. To break ties,
   compare tuples, as in `(a.minutes, a.number) < (b.minutes, b.number)`.
 - Items are only swapped, so they needn't be copyable, and nothing is allocated. A sort of 65,536
-  items or more takes about 90 KB of stack, and a shorter one a few KB.
+  items or more takes about 85 KB of stack, or 100 KB for a million hostile keys. A shorter one takes
+  about 4 KB.
 - If `before` is inconsistent (as `<` is on floats with a NaN among them), the order means nothing,
   but every item is still there, and the cost is still order n log n.
 - If `before` fails, say to cancel a sort, `sort` fails with it. Every item is still there, in some
@@ -104,18 +105,47 @@ sorts by adds about 60 KB of code. To get the full tables on your machine:
 
 ## What's checked
 
-It's proved that no item is lost, repeated or changed, whatever the comparison answers and even if
-it fails. These are tested:
+`stet prove` proves these for a slice of any length. The claims are on `sort` in pdqsort.stet, and
+the lemmas are in src/order.stet and src/proofs/.
 
-- **No item is lost, repeated or changed,** with sound comparisons, five kinds of inconsistent one,
-  and ones that fail partway.
+- **No item is lost, repeated or changed,** whatever the comparison answers, and even if it fails.
+- **With a sound comparison, no item ends up after one that it has to come before.** Sound means a
+  strict weak order on all the values of the item's type, as `<` or `>` on a key is.
+- **A sort ends, and doesn't panic,** whatever the comparison answers. Its recursion is only order
+  log n calls deep.
+
+Where the proofs stop:
+
+- The order isn't proved for a comparison that can fail, edits something or uses a port. Nor is it
+  for one that's only sound on your items, such as `<` on floats that have no NaN among them, or a
+  lookup of row numbers.
+- A comparison can still panic or hang by itself, and the stack can run out if too little is left.
+- They say nothing of how long a sort takes.
+- They're done once, with Int standing for the item's type, and take the claims of std and `random`
+  as given. Your build doesn't repeat them. It makes only a brief search, so `stet add` tells of 47
+  unproved guards and 1 loop that may not end. Those guards stay in your program, but the third
+  proof shows that none of them can fail, and that the loop ends.
+
+The compiler checks that the sort allocates nothing, and that it uses no clock, outside randomness
+or other port.
+
+These are tested:
+
 - **The keys come out as a slow sort gives them,** for every list of up to five keys, generated
   lists, and 14 patterns of up to 1,200 keys. Longer lists, which are split into buckets, are
-  compared with Stet's own sort, up to three million keys.
-- **The cost,** counted in comparisons. Sorted keys take one pass, and eight different values take
-  about five at most. Keys from an adversary that watches the sort stay under 3 n log2 n, and
-  inconsistent comparisons under 4 n log2 n.
+  compared with Stet's own sort, up to three million keys. So are floats, row numbers, and
+  comparisons that count their calls or could fail.
+- **No item is lost,** with five kinds of inconsistent comparison, and ones that fail partway.
+- **The comparisons are few.** Sorted keys take one pass, and eight different values take about five
+  at most. Keys from an adversary that watches the sort stay under 3 n log2 n, and inconsistent
+  comparisons under 4 n log2 n.
+- **All of the work is limited, swaps included** (test/work.sh). At 32,768 keys and at a million, it's
+  held to a multiple of n for sorted keys, few values and strays, and of n log2 n for other patterns,
+  hostile keys and lies.
+- **The stack** (test/stack.sh) stays under 8 KB for fewer than 65,536 items, and under 112 KB for up
+  to a million. That's measured in a release, on every pattern, hostile keys and lies, with items of
+  8 and 88 bytes.
+- **The same input gives the same result,** by way of the same comparisons.
 - **A sort allocates nothing.**
 
-Indexes and sums that the compiler doesn't prove safe are checked at run time. The times above are
-measured by hand, and no test depends on the clock.
+The times above are measured by hand, and no test depends on the clock.
