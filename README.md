@@ -31,8 +31,8 @@ before `b`, so compare with `<`, or with `>` for the largest first.
 - Items that tie may change places, but the same input always gives the same result. To break ties,
   compare tuples, as in `(a.minutes, a.number) < (b.minutes, b.number)`.
 - Items are only swapped, so they needn't be copyable, and nothing is allocated. A sort of 65,536
-  items or more takes about 85 KB of stack, or 100 KB for a million hostile keys. A shorter one takes
-  about 4 KB.
+  items or more takes about 85 KB of stack, or 100 KB for a million hostile keys. A shorter one
+  takes about 4 KB.
 - If `before` is inconsistent (as `<` is on floats with a NaN among them), the order means nothing,
   but every item is still there, and the cost is still order n log n.
 - If `before` fails, say to cancel a sort, `sort` fails with it. Every item is still there, in some
@@ -139,12 +139,12 @@ These are tested:
 - **The comparisons are few.** Sorted keys take one pass, and eight different values take about five
   at most. Keys from an adversary that watches the sort stay under 3 n log2 n, and inconsistent
   comparisons under 4 n log2 n.
-- **All of the work is limited, swaps included** (test/work.sh). At 32,768 keys and at a million, it's
-  held to a multiple of n for sorted keys, few values and strays, and of n log2 n for other patterns,
-  hostile keys and lies.
-- **The stack** (test/stack.sh) stays under 8 KB for fewer than 65,536 items, and under 112 KB for up
-  to a million. That's measured in a release, on every pattern, hostile keys and lies, with items of
-  8 and 88 bytes.
+- **All of the work is limited, swaps included** (test/work.sh). At 32,768 keys and at a million,
+  it's held to a multiple of n for sorted keys, few values and strays, and of n log2 n for other
+  patterns, hostile keys and lies.
+- **The stack** (test/stack.sh) stays under 8 KB for fewer than 65,536 items, and under 112 KB for
+  up to a million. That's measured in a release, on every pattern, hostile keys and lies, with items
+  of 8 and 88 bytes.
 - **The same input gives the same result,** by way of the same comparisons.
 - **A sort allocates nothing.**
 

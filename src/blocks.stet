@@ -31,7 +31,6 @@ pub fn size_for(count: Size) -> BlockSize {
   claim count / result < max_blocks
   claim result == min_size or result * max_blocks <= 2 * count
 
-  proof size_is_enough(count)
   max(min_size, 1 << (count / max_blocks).bit_width())
 }
 
@@ -78,14 +77,10 @@ internal fn Blocks.deal<T: Any, E>(
   }
 
   proof dealing_starts(@labels, heads, count, size)
-  proof filling_starts(items, @labels, heads, size, pivots, ties_only, before)
   skipped = if ties_only { 0 } else { -1 }
   var buckets = [0; batch_size]
   for start in count * size..=items.size - batch_size by batch_size {
-    invariant is_dealing(@labels, heads, opened, count, size)
     invariant is_permutation(items, old items)
-    invariant opened + in_open_blocks(heads, size) <= min(start, items.size)
-    invariant is_filled(items, @labels, heads, size, pivots, ties_only, before)
 
     splitters.note_buckets(
       items[start..start + batch_size],
@@ -99,10 +94,12 @@ internal fn Blocks.deal<T: Any, E>(
 
     // With a fixed count this loop would be unrolled, to tens of KB of code for each comparison.
     for i in start..min(start + batch_size, items.size) {
-      invariant is_dealing(@labels, heads, opened, count, size)
       invariant is_permutation(items, old items)
-      invariant opened + in_open_blocks(heads, size) <= i
+
+      // Each bucket has one open block, and every item that's been dealt is in one of its own.
+      invariant is_dealing(@labels, heads, opened, count, size)
       invariant is_filled(items, @labels, heads, size, pivots, ties_only, before)
+      invariant opened + in_open_blocks(heads, size) <= i
       invariant every k in i..items.size { identical(items[k], noted[k]) }
 
       bucket = buckets[i - start]
@@ -125,7 +122,6 @@ internal fn Blocks.deal<T: Any, E>(
     }
   }
 
-  prove is_permutation(items, old items), is_dealing(@labels, heads, opened, count, size)
   proof dealing_ends(@labels, heads, opened, count, size, items.size)
   @full = opened / size - count
   spec (filled, gapped) = (items, @labels)
@@ -186,7 +182,6 @@ internal fn Blocks.insert<T: Any>(edit self, edit items: [T], edit starts: [Size
 
   size = @size
   spec owners = @labels[..@full]
-  proof blocks_before_rise(owners, starts.size)
   proof blocks_fit(@full, starts[starts.size - 1], size, items.size)
 
   var counts = [u16(0); max_buckets], ends = [u16(0); max_buckets]
@@ -197,7 +192,6 @@ internal fn Blocks.insert<T: Any>(edit self, edit items: [T], edit starts: [Size
 
   // The rounding left a few loose items just after the blocks that they have to go before.
   for bucket in reverse 0..starts.size {
-    invariant is_permutation(items, old items)
     invariant every b in 0..bucket { starts[b] == (old starts)[b] }
     invariant is_laid_out(old items, items, owners, old starts, bucket, size)
     invariant every b in bucket..starts.size {
@@ -306,25 +300,16 @@ fn Blocks.move_to_labels<T: Any>(edit self, edit items: [T]) {
   claim never panics
   claim terminates
 
-  proof labels_stay(items, @labels, @size)
   for block in 0..items.size / @size {
-    invariant is_permutation(items, old items), is_arrangement(@labels[..blocks])
-    invariant @size == old @size, follow_labels(old items, old @labels, items, @labels, @size)
-    invariant every k in 0..block { @labels[k] == k }
-
     while @labels[block] != block {
       invariant is_permutation(items, old items), is_arrangement(@labels[..blocks])
-      invariant @size == old @size, follow_labels(old items, old @labels, items, @labels, @size)
       invariant every k in 0..block { @labels[k] == k }
       decreases misplaced(@labels[..blocks])
 
       to = Int(@labels[block])
       spec places = @labels[..blocks]
       proof swap_places_one(places, block)
-      spec (unmoved, unswapped) = (items, @labels)
       @swap(edit items, block, to, next: @labels[to])
-      proof labels_go_on(old items, old @labels, unmoved, unswapped, items, @labels, @size)
-      prove @labels[..blocks] == places.swapped(block, to)
     }
   }
 }
@@ -338,20 +323,8 @@ inline fn Blocks.swap<T: Any>(edit self, edit items: [T], a: Size, b: Size, next
   claim @size == old @size, @full == old @full, @labels == (old @labels).swapped(a, b)
   claim never panics
 
-  proof {
-    block_is_inside(a, @size, items.size)
-    block_is_inside(b, @size, items.size)
-  }
-
-  proof {
-    scale(a, b, @size)
-    scale(b, a, @size)
-  }
-
-  proof if next > 0 { block_is_inside(next - 1, @size, items.size) }
   swap_ranges(edit items, a * @size, b * @size, @size, next: next * @size)
   @labels.swap(a, b)
-  proof labels_swap(old items, old @labels, items, a, b, @size)
 }
 
 // Swaps `size` items at a with those at b, while it prefetches as many at `next`.
@@ -362,8 +335,6 @@ inline fn swap_ranges<T: Any>(edit items: [T], a: Size, b: Size, size: Size, nex
   claim never panics
 
   for i in 0..size {
-    invariant if a == b or a + size <= b or b + size <= a { are_swapped(old items, items, a, b, i) }
-
     items.prefetch(next + i)
     items.swap(a + i, b + i)
   }

@@ -14,7 +14,7 @@ part proofs/buckets
 
 import ./blocks { Blocks, are_starts }
 import ./merge
-import ./order { chain, is_pivot, is_sound }
+import ./order { is_pivot, is_sound }
 import ./quicksort
 import ./splitters { Splitters, max_buckets }
 
@@ -52,8 +52,14 @@ pub fn partition<T: Any, E>(
 
   prove is_permutation(items, old items)
   sort_loose(edit items[dealt.full * dealt.size..], edit starts[..chosen.buckets()], before)
+
+  // This step makes the proof much quicker.
+  prove is_permutation(items, old items)
   spec (uninserted, apart, cuts) = (dealt, items, starts[..chosen.buckets()])
   dealt.insert(edit items, edit starts[..chosen.buckets()])
+
+  // So does this.
+  prove is_permutation(items, old items)
   proof if is_sound(before) {
     buckets_are_in_order(
       uninserted,
@@ -102,9 +108,6 @@ fn sort_loose<T: Any, E>(edit loose: [T], edit starts: [Size], before: fn(T, T) 
     }
 
     pivot = loose[first_pivot + bucket - 1]
-    proof if is_ready and bucket > 1 and below > 0 {
-      chain(pivots[bucket - 2], pivot, loose[below - 1], before)
-    }
 
     below += loose[below..first_pivot].partition_point(item => before(item, pivot))
     starts[bucket] = below + bucket

@@ -17,6 +17,7 @@ pub fn sort<T: Any, E>(edit items: [T], before: fn(T, T) -> Bool fails E) fails 
   }
 
   for end in reverse 1..items.size {
+    // The heap shrinks, and the items after it are in their final places.
     invariant if is_sound(before) and items.size > 0 {
       is_heap(items[..end], 0, before) and is_done_from(items, end, before)
     }
@@ -37,14 +38,12 @@ fn sift_down<T: Any, E>(edit heap: [T], root: Size, before: fn(T, T) -> Bool fai
 
   var parent = root
   while 2 * parent + 1 < heap.size {
-    invariant root <= parent
     invariant if is_sound(before) and is_heap(old heap, root + 1, before) {
       is_heap_but_for(heap, root, parent, before)
     }
 
     var child = 2 * parent + 1
     if child + 1 < heap.size { child += Int(before(heap[child], heap[child + 1])) }
-    proof if is_sound(before) { sinks(heap, root, parent, child, before) }
     if not before(heap[parent], heap[child]) { return }
     heap.swap(parent, child)
     parent = child

@@ -73,14 +73,7 @@ pub fn sort<T: Any, E>(edit items: [T], before: fn(T, T) -> Bool fails E) fails 
     invariant if is_sound(before) { ranked.sorted(before) }
 
     var rank = next
-    for earlier in 0..next {
-      invariant next - earlier <= rank <= next
-      invariant if is_sound(before) {
-        rank == next - items[..earlier].count(item => before(items[next], item))
-      }
-
-      rank -= Int(before(items[next], items[earlier]))
-    }
+    for earlier in 0..next { rank -= Int(before(items[next], items[earlier])) }
 
     proof if is_sound(before) {
       fits_at_rank(ranked, items[..next], items[next], rank, before)

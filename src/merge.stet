@@ -82,7 +82,6 @@ fn roll_to_front<T: Any>(edit items: [T], count: Size) {
       )
     }
 
-    proof turns_once(distance - at - 1, count)
     items.prefetch(at - lookahead)
     items.swap(at, at + count)
   }

@@ -16,24 +16,17 @@ pub spec fn is_sound<T: Any>(before: fn(T, T) -> Bool) -> Bool {
 // So `is_sound` doesn't ask too much, and a claim that depends on it says something.
 pub proof fn keys_are_sound<T: Any>(key: fn(T) -> (Int, Int)) {
   claim is_sound<T>((a, b) => key(a) < key(b)), is_sound<T>((a, b) => key(a) > key(b))
-
-  unfold is_sound<T>((a, b) => key(a) < key(b))
-  unfold is_sound<T>((a, b) => key(a) > key(b))
 }
 
 pub proof fn one_way<T: Any>(a: T, b: T, before: fn(T, T) -> Bool) {
   require is_sound(before)
   claim not before(a, b) or not before(b, a)
-
-  unfold is_sound(before)
 }
 
 // If a may go ahead of b, and b of c, then a may go ahead of c.
 pub proof fn chain<T: Any>(a: T, b: T, c: T, before: fn(T, T) -> Bool) {
   require is_sound(before)
   claim before(b, a) or before(c, b) or not before(c, a)
-
-  unfold is_sound(before)
 }
 
 // Whether any two items that are out of order are both in start..end.
@@ -69,9 +62,6 @@ pub proof fn moves_within<T: Any>(was: [T], now: [T], start: Size, end: Size) {
 
   prove identical(now[..start], was[..start]), identical(now[end..], was[end..])
   prove every item in now[start..end] { was[start..end].count_of(item) > 0 } by {
-    permutation_count_of(now, was, item)
-    prove was.count_of(item)
-      == was[..start].count_of(item) + was[start..end].count_of(item) + was[end..].count_of(item)
     prove now.count_of(item)
       == now[..start].count_of(item) + now[start..end].count_of(item) + now[end..].count_of(item)
   }

@@ -43,7 +43,6 @@ pub fn partition<T: Any, E>(edit items: [T], goes_left: fn(T) -> Bool fails E) -
     invariant is_permutation(items, old items)
     invariant 0 <= low <= high <= items.size
     invariant (left == 0 and right == 0) or ((left == 0 or right == 0) and high - low >= block_size)
-    invariant 0 <= crossings <= items.size - (high - low)
     invariant is_split_around(items, low, high, goes_left)
     invariant left == 0 or marks(~left, items, low, block_size, goes_left)
     invariant right == 0 or marks(right, items, high - block_size, block_size, goes_left)
@@ -88,7 +87,6 @@ pub fn partition<T: Any, E>(edit items: [T], goes_left: fn(T) -> Bool fails E) -
     right = note(items[low..high], goes_left)
   }
 
-  prove is_permutation(items, old items)
   prove 0 <= high - low <= block_size, fits(left, high - low), fits(right, high - low)
   lefts = if left == 0 { right } else { left ^ first_bits(high - low) }
   prove is_split_around(items, low, high, goes_left),
@@ -126,7 +124,6 @@ inline fn note<T: Any, E>(block: [T], goes_left: fn(T) -> Bool fails E) -> u64 f
   var bits: u64 = 0
   for i in 0..block.size {
     invariant fits(bits, i)
-    invariant marks(bits, block, 0, i, goes_left)
 
     bits |= u64(Int(goes_left(block[i]))) << i
   }

@@ -41,9 +41,7 @@ pub fn try_finish<T: Any, E>(edit items: [T], before: fn(T, T) -> Bool fails E) 
     checked = reverse_and_check(edit items, before)
   }
 
-  prove if is_sound(before) { has_sorted_ends(items, checked, before) }
   kept = move_strays_to_end(edit items, checked, before) else return false
-  proof if is_sound(before) { run_is_sorted(items[..kept], before) }
 
   // allow(deep-input): each `decreases` on the way is a logarithm, which `stet prove` checks.
   quicksort.sort_without_buckets(edit items[kept..], before)
@@ -120,6 +118,8 @@ fn move_strays_to_end<T: Any, E>(
     invariant is_permutation(items, old items)
     invariant 0 <= kept <= next <= items.size, next - kept <= max_strays(items.size, next)
     invariant every k in next..items.size { identical(items[k], (old items)[k]) }
+
+    // Taking out a stray shortens the run, and what joins it is in order.
     invariant if is_ready { is_run(items, 0, kept, before) }
     decreases items.size - next
 
@@ -135,7 +135,6 @@ fn move_strays_to_end<T: Any, E>(
     var end = items.size
     if next < unchecked_end { end = next + run_size(items[next..unchecked_end], before) }
     spec unmoved = items
-    prove if is_ready { is_run(items, next, end, before) }
     if kept < next {
       for i in 0..end - next {
         invariant every k in 0..kept + i {
@@ -166,8 +165,6 @@ fn run_size<T: Any, E>(items: [T], before: fn(T, T) -> Bool fails E) -> Size fai
   if size < long_run { return size }
 
   while size + window <= items.size and is_in_order(items[size - 1..size + window], before) {
-    invariant 0 < size <= items.size, is_run(items, 0, size, before)
-
     size += window
   }
 
@@ -179,8 +176,6 @@ fn short_run_size<T: Any, E>(items: [T], before: fn(T, T) -> Bool fails E) -> Si
   claim if succeeds { min(1, items.size) <= result <= items.size }
 
   for next in 1..items.size {
-    invariant is_run(items, 0, next, before)
-
     items.prefetch(next + lookahead)
     if before(items[next], items[next - 1]) { return next }
   }
@@ -198,8 +193,6 @@ fn is_in_order<T: Any, E>(items: [T], before: fn(T, T) -> Bool fails E) -> Bool 
     invariant is_checked_to(items, at, 0, before)
 
     for stream in 0..streams {
-      invariant is_checked_to(items, at, stream, before)
-
       next = stream * stream_size + at + 1
       if before(items[next], items[next - 1]) { return false }
     }

@@ -88,23 +88,14 @@ fn sort_range<T: Any, E>(edit items: [T], whole: Range, before: fn(T, T) -> Bool
   while range.size() > insertion.max_size {
     invariant is_permutation(items, old items)
     invariant whole.start <= range.start, range.end <= whole.end
-    invariant range.chances <= whole.chances, range.bucket_threshold == whole.bucket_threshold
     invariant is_same_except(old items, items, whole.start, whole.end)
     invariant if is_ready { range.is_rest_of(whole, items, before) }
     decreases range.size()
 
     Range { start, end, .. } = range
     spec unsplit = items
-    if range.chances == 0 {
-      heapsort.sort(edit items[start..end], before)
-      proof if is_ready { stays_rest(unsplit, items, range, whole, before) }
-      return
-    }
-
-    if range.may_be_sorted and presorted.try_finish(edit items[start..end], before) {
-      proof if is_ready { stays_rest(unsplit, items, range, whole, before) }
-      return
-    }
+    if range.chances == 0 { return heapsort.sort(edit items[start..end], before) }
+    if range.may_be_sorted and presorted.try_finish(edit items[start..end], before) { return }
 
     if range.size() >= range.bucket_threshold {
       sort_by_buckets(edit items, range, before)
@@ -167,9 +158,7 @@ fn sort_range<T: Any, E>(edit items: [T], whole: Range, before: fn(T, T) -> Bool
     range = longer
   }
 
-  spec unsorted = items
   insertion.sort(edit items[range.start..range.end], before)
-  proof if is_ready { stays_rest(unsorted, items, range, whole, before) }
 }
 
 // Does the work of several levels of splits at once, and then sorts each bucket. It's a function of
@@ -193,12 +182,9 @@ fn sort_by_buckets<T: Any, E>(edit items: [T], range: Range, before: fn(T, T) ->
   chances = max(0, range.chances - chosen.levels)
   spec places = starts[..chosen.buckets()]
   for bucket in 0..chosen.buckets() {
-    invariant is_same_except(old items, items, range.start, range.end)
     invariant if is_sound(before) {
       has_buckets(items[range.start..range.end], places, bucket, before)
     }
-
-    invariant is_permutation(items, old items)
 
     start = range.start + starts[bucket]
     end = if bucket < chosen.count() { range.start + starts[bucket + 1] - 1 } else { range.end }

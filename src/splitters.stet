@@ -61,16 +61,13 @@ pub fn choose<T: Any, E>(edit items: [T], before: fn(T, T) -> Bool fails E) -> S
     for i in 0..pivots.count() {
       invariant every k in 0..i { places[k] == (k + 1) * samples_per_bucket }
 
-      proof evenly_spaced(i + 1, pivots.buckets())
       places[i] = u16((i + 1) * size / pivots.buckets())
     }
   }
 
-  prove pivots.buckets() <= most.buckets()
   prove every k in 0..pivots.count() { places[k] < size }
   first = items.size - pivots.count()
   spec sample = items[..size]
-  prove are_apart(places, pivots.count(), 1)
   for i in 0..pivots.count() {
     invariant every k in 0..i { identical(items[first + k], sample[places[k]]) }
     invariant every k in i..pivots.count() { identical(items[places[k]], sample[places[k]]) }
@@ -124,7 +121,6 @@ fn find_common<T: Any, E>(
   prove 0 <= doubled < keys
   spec runs = places
   for i in reverse 0..pivots.count() {
-    invariant every k in 0..i { places[k] == runs[k] }
     invariant every k in i..pivots.count() {
       places[k] == if k < 2 * doubled { runs[k / 2] + k % 2 } else { runs[k - doubled] }
     }

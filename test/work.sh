@@ -15,7 +15,7 @@ check() {
       END {
         each = (work[2] - work[1]) / size
         ok = finished == 2 && lines == 2 && 0 < each && each <= limit
-        printf "%s %s: %d units for each key, of %d allowed\n", ok ? "ok" : "FAILED", name, each, limit
+        printf "%s %s: %d units a key, of %d allowed\n", ok ? "ok" : "FAILED", name, each, limit
         exit !ok
       }' || status=1
 }

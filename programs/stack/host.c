@@ -61,7 +61,7 @@ int main(void) {
         if (taken > most) most = taken;
         if (taken <= limit) continue;
 
-        printf("FAILED: %zu keys of kind %d, sorted in way %d, took %zu bytes\n", size, kind, way, taken);
+        printf("FAILED: %zu keys, kind %d, way %d, took %zu bytes\n", size, kind, way, taken);
         failures++;
       }
     }

@@ -22,7 +22,9 @@ export fn fill(edit keys: [Int], nth: Int) -> Bool {
 
 export fn sort_keys(edit keys: [Int]) { pdqsort.sort(edit keys, (a, b) => a < b) }
 
-export fn sort_entries(edit entries: [Entry]) { pdqsort.sort(edit entries, (a, b) => a.key < b.key) }
+export fn sort_entries(edit entries: [Entry]) {
+  pdqsort.sort(edit entries, (a, b) => a.key < b.key)
+}
 
 // Every nth answer is "before", whatever the keys are.
 export fn sort_with_lies(edit keys: [Int], nth: Int) {

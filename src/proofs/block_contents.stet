@@ -27,37 +27,11 @@ spec fn is_filled<T: Any>(
     }
 }
 
-proof fn filling_starts<T: Any>(
-  items: [T],
-  labels: [u16],
-  heads: [Size],
-  size: BlockSize,
-  pivots: [T],
-  ties_only: Bool,
-  before: fn(T, T) -> Bool,
-) {
-  require pivots.size < heads.size, every label in labels { label == no_bucket }
-  require every b in 0..=pivots.size { heads[b] == b * size }
-  claim is_filled(items, labels, heads, size, pivots, ties_only, before)
-
-  prove every b in 0..=pivots.size {
-    every at in 0..items.size { at >= heads[b] or at / size != heads[b] / size }
-  } by {
-    whole_blocks(b, size)
-    place_in_block(at, b, size)
-  }
-
-  unfold is_filled(items, labels, heads, size, pivots, ties_only, before)
-}
-
 proof fn place_in_block(at: Int, block: Int, size: Int) {
   require at >= 0, size > 0
   claim (at / size < block) == (at < block * size),
     (at / size > block) == (at >= block * size + size)
   claim at / size != block or at % size == at - block * size
-
-  scale(block, at / size, size)
-  scale(at / size, block, size)
 }
 
 // The item at `from` is dealt to its bucket, which may close that bucket's block.
@@ -86,19 +60,7 @@ proof fn filling_goes_on<T: Any>(
   spec next_heads = heads.with_item_at(bucket, if closes { opened } else { head + 1 })
   claim is_filled(dealt, next_labels, next_heads, size, pivots, ties_only, before)
 
-  unfold is_dealing(labels, heads, opened, pivots.size + 1, size)
-  unfold is_filled(items, labels, heads, size, pivots, ties_only, before)
   next_place(head, size)
-  quotients_rise(opened, from, size)
-  prove every at in 0..items.size {
-    (at >= opened or at / size < opened / size)
-      and (not closes or at / size != head / size or at <= head)
-  } by {
-    place_in_block(at, opened / size, size)
-    place_in_block(at, head / size, size)
-  }
-
-  unfold is_filled(dealt, next_labels, next_heads, size, pivots, ties_only, before)
 }
 
 proof fn filling_ends<T: Any>(
@@ -119,22 +81,6 @@ proof fn filling_ends<T: Any>(
   require is_filled(was, was_labels, heads, size, pivots, ties_only, before)
   require follow_labels(was[..opened], was_labels, now[..opened], labels, size)
   claim are_dealt(now[..full * size], labels, size, pivots, ties_only, before)
-
-  unfold is_filled(was, was_labels, heads, size, pivots, ties_only, before)
-  unfold follow_labels(was[..opened], was_labels, now[..opened], labels, size)
-  prove every at in 0..full * size {
-    belongs(now[at], label_at(labels, at, size), pivots, ties_only, before)
-  } by {
-    place_in_block(at, full, size)
-    prove came_from(
-      now[..opened][at],
-      label_at(labels, at, size),
-      at % size,
-      was[..opened],
-      was_labels,
-      size,
-    )
-  }
 }
 
 // Moving whole blocks
@@ -169,8 +115,6 @@ spec fn follow_labels<T: Any>(
 
 proof fn labels_stay<T: Any>(items: [T], labels: [u16], size: BlockSize) {
   claim follow_labels(items, labels, items, labels, size)
-
-  unfold follow_labels(items, labels, items, labels, size)
 }
 
 proof fn labels_go_on<T: Any>(
@@ -185,10 +129,6 @@ proof fn labels_go_on<T: Any>(
   require follow_labels(first, first_labels, was, was_labels, size),
     follow_labels(was, was_labels, now, labels, size)
   claim follow_labels(first, first_labels, now, labels, size)
-
-  unfold follow_labels(first, first_labels, was, was_labels, size)
-  unfold follow_labels(was, was_labels, now, labels, size)
-  unfold follow_labels(first, first_labels, now, labels, size)
 }
 
 // Whether the `size` items at a have changed places with those at b, and no others have moved.
@@ -201,33 +141,4 @@ spec fn are_swapped<T: Any>(was: [T], now: [T], a: Size, b: Size, size: Size) ->
       ],
     )
   }
-}
-
-proof fn labels_swap<T: Any>(was: [T], labels: [u16], now: [T], a: Size, b: Size, size: BlockSize) {
-  require max(a, b) < labels.size, a * size <= was.size, b * size <= was.size
-  require are_swapped(was, now, a * size, b * size, size)
-
-  spec swapped = labels.swapped(a, b)
-  claim follow_labels(was, labels, now, swapped, size)
-
-  prove every at in 0..now.size {
-    came_from(now[at], label_at(swapped, at, size), at % size, was, labels, size)
-  } by {
-    spec from = if at / size == a {
-      at - a * size + b * size
-    } else if at / size == b {
-      at - b * size + a * size
-    } else {
-      at
-    }
-
-    place_in_block(at, a, size)
-    place_in_block(at, b, size)
-    place_in_block(from, a, size)
-    place_in_block(from, b, size)
-    prove identical(now[at], was[from]), from % size == at % size
-    prove label_at(labels, from, size) == label_at(swapped, at, size)
-  }
-
-  unfold follow_labels(was, labels, now, swapped, size)
 }

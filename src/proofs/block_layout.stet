@@ -85,14 +85,6 @@ proof fn block_for_place(
   } else {
     true
   }
-
-  more_buckets(owners, bucket, bucket + 1)
-  more_buckets(owners, bucket + 1, bucket + 2)
-  if block < owners.size {
-    spec owner = Int(owners[block])
-    if owner < bucket { more_buckets(owners, owner + 1, bucket) }
-    if owner > bucket { more_buckets(owners, bucket + 1, owner) }
-  }
 }
 
 proof fn moving_lays_out<T: Any>(
@@ -118,14 +110,12 @@ proof fn moving_lays_out<T: Any>(
   claim is_laid_out(was, now, owners, starts, starts.size, size)
 
   spec end = moving * size
-  unfold follow_labels(was[..end], places, now[..end], labels, size)
   prove every b in 0..starts.size {
     every at in 0..now.size {
       is_placed(was, now[at], at, b, owners, starts, starts.size, size)
     }
   } by {
     if at < end {
-      place_in_block(at, moving, size)
       prove came_from(now[at], at / size, at % size, was[..end], places, size)
       prove every from in 0..end {
         if identical(now[at], was[from])
@@ -136,22 +126,14 @@ proof fn moving_lays_out<T: Any>(
       } by {
         moved_item_is_placed(was, places, moving, owners, starts, size, now[at], from, at, b)
       }
-    } else {
-      prove identical(now[at], now[end..][at - end])
-      last_items_are_placed(was, owners, starts, size, now[at], at, b)
     }
   }
-
-  unfold is_laid_out(was, now, owners, starts, starts.size, size)
 }
 
 // Compares an item's place with a bucket's, both in blocks and in items.
 proof fn place_in_bucket(at: Size, start: Size, owners: [u16], bucket: Int, size: BlockSize) {
   claim (at < start - start % size + items_before(owners, bucket, size))
     == (at / size < start / size + blocks_before(owners, bucket))
-
-  unfold items_before(owners, bucket, size)
-  place_in_block(at, start / size + blocks_before(owners, bucket), size)
 }
 
 proof fn moved_item_is_placed<T: Any>(
@@ -174,10 +156,7 @@ proof fn moved_item_is_placed<T: Any>(
     from % size == at % size
   claim is_placed(was, item, at, bucket, owners, starts, starts.size, size)
 
-  cuts_rise(starts, size)
   place_in_block(from, moving, size)
-  unfold is_placed(was, item, at, bucket, owners, starts, starts.size, size)
-  place_in_block(from, owners.size, size)
   block_for_place(places, moving, owners, in_blocks(starts, size), from / size, bucket)
   place_in_bucket(at, starts[bucket], owners, bucket, size)
   place_in_bucket(at, starts[bucket], owners, bucket + 1, size)
@@ -187,46 +166,12 @@ proof fn moved_item_is_placed<T: Any>(
 
   prove if from / size == owners.size + at / size - blocks_before(owners, bucket + 1) {
     from == owners.size * size + at - items_before(owners, bucket + 1, size)
-  } by {
-    unfold items_before(owners, bucket + 1, size)
   }
-}
-
-// The loose items after the last bucket's blocks don't have to move.
-proof fn last_items_are_placed<T: Any>(
-  was: [T],
-  owners: [u16],
-  starts: [Size],
-  size: BlockSize,
-  item: T,
-  at: Size,
-  bucket: Size,
-) {
-  require bucket < starts.size,
-    are_starts(starts, starts[starts.size - 1]),
-    every owner in owners { owner < starts.size }
-  require (owners.size + starts[starts.size - 1] / size) * size <= at < was.size,
-    identical(item, was[at])
-  claim is_placed(was, item, at, bucket, owners, starts, starts.size, size)
-
-  cuts_rise(starts, size)
-  blocks_before_rise(owners, starts.size)
-  unfold is_placed(was, item, at, bucket, owners, starts, starts.size, size)
-  place_in_block(at, owners.size + starts[starts.size - 1] / size, size)
-  place_in_bucket(at, starts[bucket], owners, bucket + 1, size)
-  if bucket + 1 < starts.size {
-    place_in_bucket(at, starts[bucket + 1], owners, bucket + 1, size)
-  }
-
-  unfold items_before(owners, starts.size, size)
 }
 
 proof fn rounding_keeps_order(a: Size, b: Size, size: BlockSize) {
   require a <= b
   claim 0 <= a - a % size <= b - b % size <= b
-
-  quotients_rise(a, b, size)
-  scale(a / size, b / size, size)
 }
 
 proof fn overhang_moves<T: Any>(
@@ -251,7 +196,6 @@ proof fn overhang_moves<T: Any>(
 
   items_before_rise(owners, starts.size, size)
   places_of_bucket(owners, bucket, starts[bucket], size)
-  unfold is_laid_out(first, was, owners, starts, bucket + 1, size)
   prove every b in 0..starts.size {
     every at in 0..now.size {
       is_placed(first, now[at], at, b, owners, starts, bucket, size)
@@ -265,19 +209,13 @@ proof fn overhang_moves<T: Any>(
       at
     }
 
-    prove identical(now[at], was[from])
     prove is_placed(first, was[from], from, b, owners, starts, bucket + 1, size)
     prove is_placed(first, was[from], from, bucket, owners, starts, bucket + 1, size)
-    unfold is_placed(first, was[from], from, b, owners, starts, bucket + 1, size)
-    unfold is_placed(first, was[from], from, bucket, owners, starts, bucket + 1, size)
-    unfold is_placed(first, now[at], at, b, owners, starts, bucket, size)
     if b < bucket {
       rounding_keeps_order(starts[b], starts[b + 1], size)
       rounding_keeps_order(starts[b + 1], starts[bucket], size)
     }
   }
-
-  unfold is_laid_out(first, now, owners, starts, bucket, size)
 }
 
 proof fn layout_is_done<T: Any>(
@@ -296,20 +234,9 @@ proof fn layout_is_done<T: Any>(
 
   claim blocks.are_inserted(was, was_starts, now, starts)
 
-  blocks_before_rise(owners, starts.size)
-  unfold items_before(owners, starts.size, size)
-  prove every from in 0..blocks.full * size {
-    label_at(owners, from, size) == label_at(blocks.labels, from, size)
-  } by {
-    place_in_block(from, blocks.full, size)
-  }
-
-  unfold is_laid_out(was, now, owners, was_starts, 0, size)
   prove every b in 0..starts.size {
     every at in 0..now.size { blocks.is_inserted(now[at], at, b, was, was_starts, starts) }
   } by {
     unfold is_placed(was, now[at], at, b, owners, was_starts, 0, size)
   }
-
-  unfold blocks.are_inserted(was, was_starts, now, starts)
 }

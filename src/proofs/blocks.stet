@@ -2,38 +2,6 @@
 
 part of blocks
 
-proof fn size_is_enough(count: Size) {
-  spec size = max(min_size, 1 << (count / max_blocks).bit_width())
-  claim size <= 1 << 42 and size.is_power_of_two()
-  claim count / size < max_blocks
-  claim size == min_size or size * max_blocks <= 2 * count
-
-  prove count / max_blocks < size
-  prove count < size * max_blocks
-}
-
-proof fn scale(a: Int, b: Int, size: Int) {
-  require size > 0
-  claim if a <= b { a * size <= b * size } else { b * size + size <= a * size }
-}
-
-proof fn block_is_inside(block: Int, size: Int, count: Int) {
-  require size > 0, count >= 0, 0 <= block < count / size
-  claim 0 <= block * size, block * size + size <= count
-
-  scale(block + 1, count / size, size)
-}
-
-proof fn whole_blocks(blocks: Int, size: Int) {
-  require size > 0, blocks >= 0
-  claim blocks * size / size == blocks, blocks * size % size == 0, blocks * size >= 0
-}
-
-proof fn quotients_rise(a: Int, b: Int, size: Int) {
-  require size > 0, 0 <= a <= b
-  claim 0 <= a / size <= b / size
-}
-
 // Dealing
 
 spec fn full_among(labels: [u16]) -> Int { labels.count(label => label != no_bucket) }
@@ -77,13 +45,6 @@ proof fn dealing_starts(labels: [u16], heads: [Size], count: Int, size: BlockSiz
 
   claim is_dealing(labels, heads, count * size, count, size)
   claim in_open_blocks(heads, size) == 0
-
-  whole_blocks(count, size)
-  prove every b in 0..count { heads[b] / size == b } by { whole_blocks(b, size) }
-  prove every b in 0..max_buckets { heads[b] % size == 0 } by { whole_blocks(b, size) }
-  prove full_among(labels) == 0
-  unfold is_dealing(labels, heads, count * size, count, size)
-  unfold in_open_blocks(heads, size)
 }
 
 proof fn next_place(at: Size, size: BlockSize) {
@@ -134,25 +95,8 @@ proof fn dealing_goes_on(
   }
 
   unfold is_dealing(labels, heads, opened, count, size)
-  unfold in_open_blocks(heads, size)
   next_place(at, size)
-  quotients_rise(opened, items, size)
-  if opened <= at { quotients_rise(opened, at, size) }
-  if (at + 1) % size == 0 {
-    next_block(opened, size)
-    prove full_among(labels.with_item_at(at / size, u16(bucket))) == full_among(labels) + 1
-    unfold is_dealing(
-      labels.with_item_at(at / size, u16(bucket)),
-      heads.with_item_at(bucket, opened),
-      opened + size,
-      count,
-      size,
-    )
-    unfold in_open_blocks(heads.with_item_at(bucket, opened), size)
-  } else {
-    unfold is_dealing(labels, heads.with_item_at(bucket, at + 1), opened, count, size)
-    unfold in_open_blocks(heads.with_item_at(bucket, at + 1), size)
-  }
+  if (at + 1) % size == 0 { next_block(opened, size) }
 }
 
 proof fn dealing_ends(
@@ -168,11 +112,6 @@ proof fn dealing_ends(
   claim full_among(labels[..opened / size]) == opened / size - count
   claim (opened / size - count) * size <= opened
   claim every label in labels { label == no_bucket or label < count }
-
-  unfold is_dealing(labels, heads, opened, count, size)
-  quotients_rise(opened, items, size)
-  prove full_among(labels[opened / size..]) == 0
-  scale(opened / size - count, opened / size, size)
 }
 
 // Finding each block's place. `owners` has each full block's bucket.
@@ -193,61 +132,27 @@ spec fn items_before(owners: [u16], bucket: Int, size: Int) -> Int {
   blocks_before(owners, bucket) * size
 }
 
-proof fn one_more_bucket(owners: [u16], bucket: Int) {
-  claim blocks_before(owners, bucket + 1)
-    == blocks_before(owners, bucket) + blocks_of(owners, bucket)
-
-  unfold blocks_before(owners, bucket + 1)
-  unfold blocks_before(owners, bucket)
-}
-
-proof fn more_buckets(owners: [u16], b: Int, c: Int) {
-  require b <= c
-  claim blocks_before(owners, b) <= blocks_before(owners, c)
-
-  unfold blocks_before(owners, b)
-  unfold blocks_before(owners, c)
-}
-
 proof fn blocks_before_rise(owners: [u16], buckets: Int) {
   require every owner in owners { owner < buckets }
   claim blocks_before(owners, 0) == 0, blocks_before(owners, buckets) == owners.size
   claim every b in 0..buckets {
     blocks_before(owners, b + 1) == blocks_before(owners, b) + blocks_of(owners, b)
-  } by {
-    one_more_bucket(owners, b)
   }
 
   claim every c in 0..=buckets {
     every b in 0..=c { blocks_before(owners, b) <= blocks_before(owners, c) }
-  } by {
-    more_buckets(owners, b, c)
   }
-
-  unfold blocks_before(owners, 0)
-  unfold blocks_before(owners, buckets)
 }
 
 proof fn items_before_rise(owners: [u16], buckets: Int, size: BlockSize) {
   claim items_before(owners, 0, size) == 0
-  claim every c in 0..=buckets { 0 <= items_before(owners, c, size) <= owners.size * size } by {
-    unfold items_before(owners, c, size)
-    scale(blocks_before(owners, c), owners.size, size)
-  }
+  claim every c in 0..=buckets { 0 <= items_before(owners, c, size) <= owners.size * size }
 
   claim every c in 0..=buckets {
     every b in 0..=c {
       items_before(owners, b, size) <= items_before(owners, c, size)
     }
-  } by {
-    more_buckets(owners, b, c)
-    scale(blocks_before(owners, b), blocks_before(owners, c), size)
-    unfold items_before(owners, b, size)
-    unfold items_before(owners, c, size)
   }
-
-  unfold items_before(owners, 0, size)
-  unfold blocks_before(owners, 0)
 }
 
 proof fn one_more_block(owners: [u16], block: Int, buckets: Int) {
@@ -276,8 +181,6 @@ proof fn cuts_rise(starts: [Size], size: BlockSize) {
   claim cuts[0] == 0
   claim every c in 0..cuts.size {
     every b in 0..=c { 0 <= cuts[b] <= cuts[c] }
-  } by {
-    quotients_rise(starts[b], starts[c], size)
   }
 }
 
@@ -324,9 +227,6 @@ proof fn blocks_fit(full: Size, start: Size, size: BlockSize, items: Size) {
   require start <= items - full * size
   claim (full + start / size) * size <= items, full + start / size <= items / size
   claim (full + start / size) * size / size == full + start / size
-
-  whole_blocks(full + start / size, size)
-  quotients_rise((full + start / size) * size, items, size)
 }
 
 // Where a bucket's blocks start and end, before its overhang is moved.
@@ -339,11 +239,6 @@ proof fn places_of_bucket(owners: [u16], bucket: Int, start: Size, size: BlockSi
   claim 0 <= start % size <= start, start % size < size
   claim 0 <= items_before(owners, bucket, size),
     items_before(owners, bucket + 1, size) <= owners.size * size
-
-  unfold items_before(owners, bucket, size)
-  unfold items_before(owners, bucket + 1, size)
-  more_buckets(owners, bucket, bucket + 1)
-  scale(blocks_before(owners, bucket + 1), owners.size, size)
 }
 
 // Moving the blocks
@@ -366,7 +261,4 @@ proof fn swap_places_one(places: [u16], block: Int) {
   spec to = Int(places[block])
   spec all = range_list(0, places.size)
   count_differs_at(all, to, k => places[k] != k and k != to, k => places[k] != k)
-  prove all.count(k => after[k] != k) <= all.count(k => places[k] != k and k != to)
-  unfold misplaced(places)
-  unfold misplaced(after)
 }

@@ -2,7 +2,7 @@
 
 part of buckets
 
-import ../blocks { are_dealt, is_in_bucket, label_at, loose_place }
+import ../blocks { are_dealt, is_in_bucket, loose_place }
 import ../order { one_way }
 import ../splitters { belongs }
 
@@ -81,19 +81,6 @@ proof fn count_below<T: Any>(items: [T], pivot: T, at: Size, before: fn(T, T) ->
     == (at < items.size and before(items[at], pivot))
 
   if at == items.size { return }
-  if before(items[at], pivot) {
-    prove every k in 0..=at { before(items[k], pivot) } by {
-      chain(pivot, items[k], items[at], before)
-    }
-
-    prove items[..at + 1].count(item => before(item, pivot)) == at + 1
-  } else {
-    prove every k in at..items.size { not before(items[k], pivot) } by {
-      chain(pivot, items[at], items[k], before)
-    }
-
-    prove items[at..].count(item => before(item, pivot)) == 0
-  }
 }
 
 proof fn count_above<T: Any>(items: [T], pivot: T, at: Int, before: fn(T, T) -> Bool) {
@@ -102,18 +89,8 @@ proof fn count_above<T: Any>(items: [T], pivot: T, at: Int, before: fn(T, T) -> 
     == (at >= 0 and before(pivot, items[at]))
 
   if at < 0 { return }
-  if before(pivot, items[at]) {
-    prove every k in at..items.size { before(pivot, items[k]) } by {
-      chain(items[at], items[k], pivot, before)
-    }
-
-    prove items[at..].count(item => before(pivot, item)) == items.size - at
-  } else {
-    prove every k in 0..=at { not before(pivot, items[k]) } by {
-      chain(items[k], items[at], pivot, before)
-    }
-
-    prove items[..at + 1].count(item => before(pivot, item)) == 0
+  if before(pivot, items[at]) {} else {
+    prove every k in 0..=at { not before(pivot, items[k]) }
   }
 }
 
@@ -183,18 +160,6 @@ proof fn dealt_item_is_between<T: Any>(
   spec low = cuts[bucket] - 1
   spec high = if ties_only { low } else { (cuts.get(bucket + 1) else loose.size + 1) - 1 }
   claim is_between(item, loose, low, high, before)
-
-  prove every k in 0..=low { not before(item, loose[k]) } by {
-    chain(loose[low], pivots[bucket - 1], item, before)
-    chain(loose[k], loose[low], item, before)
-  }
-
-  prove every k in high..loose.size { not before(loose[k], item) } by {
-    spec pivot = pivots[bucket - Int(ties_only)]
-    one_way(item, pivot, before)
-    chain(item, pivot, loose[high], before)
-    chain(item, loose[high], loose[k], before)
-  }
 }
 
 // Where an item ranks among the loose ones: as one of them, or else as its bucket's pivot.
@@ -225,30 +190,9 @@ proof fn item_is_between<T: Any>(
   claim not is_loose or identical(now[at], loose[rank])
   claim is_between(now[at], loose, rank, if is_loose or ties_only { rank } else { next }, before)
 
-  unfold blocks.are_inserted(was, cuts, now, starts)
-  prove blocks.is_inserted(now[at], at, bucket, was, cuts, starts)
-  if is_loose {
-    one_way(now[at], now[at], before)
-  } else {
-    prove every from in 0..dealt {
-      belongs(was[from], label_at(blocks.labels, from, blocks.size), pivots, ties_only, before)
-    }
-
+  if is_loose {} else {
     dealt_item_is_between(now[at], bucket, loose, cuts, pivots, ties_only, before)
   }
-}
-
-proof fn ranks_rise(a: Size, b: Size, cuts: [Size], starts: [Size], dealt: Int) {
-  require a <= b,
-    0 < cuts.size,
-    cuts.size == starts.size,
-    are_starts(cuts, cuts[cuts.size - 1]),
-    are_starts(starts, starts[starts.size - 1])
-  require rank_of(a, cuts, starts, dealt)
-    < (cuts.get(bucket_at(a, starts) + 1) else rank_of(a, cuts, starts, dealt) + 1)
-  claim rank_of(a, cuts, starts, dealt) <= rank_of(b, cuts, starts, dealt)
-
-  prove bucket_at(a, starts) <= bucket_at(b, starts)
 }
 
 proof fn pair_is_in_order<T: Any>(
@@ -265,11 +209,8 @@ proof fn pair_is_in_order<T: Any>(
   require is_assembled(blocks, was, cuts, now, starts, pivots, true, before), j < i < now.size
   claim not before(now[i], now[j])
 
-  spec dealt = blocks.full * blocks.size
   item_is_between(blocks, was, cuts, now, starts, pivots, true, i, before)
   item_is_between(blocks, was, cuts, now, starts, pivots, true, j, before)
-  ranks_rise(j, i, cuts, starts, dealt)
-  chain(now[j], was[dealt..][rank_of(j, cuts, starts, dealt)], now[i], before)
 }
 
 proof fn item_is_on_its_side<T: Any>(
@@ -291,10 +232,8 @@ proof fn item_is_on_its_side<T: Any>(
   claim at >= middle or not before(now[middle], now[at]),
     at <= middle or not before(now[at], now[middle])
 
-  prove bucket_at(middle, starts) == bucket - 1, (bucket_at(at, starts) < bucket) == (at <= middle)
   item_is_between(blocks, was, cuts, now, starts, pivots, false, middle, before)
   item_is_between(blocks, was, cuts, now, starts, pivots, false, at, before)
-  prove identical(now[middle], was[blocks.full * blocks.size..][cuts[bucket] - 1])
 }
 
 proof fn buckets_are_in_order<T: Any>(

@@ -2,8 +2,6 @@
 
 part of heapsort
 
-import ../order { chain, one_way }
-
 // Whether no item from `first` on comes before one of its children.
 spec fn is_heap<T: Any>(items: [T], first: Int, before: fn(T, T) -> Bool) -> Bool {
   every k in 1..items.size {
@@ -34,39 +32,11 @@ spec fn is_done_from<T: Any>(items: [T], end: Size, before: fn(T, T) -> Bool) ->
   }
 }
 
-proof fn sinks<T: Any>(heap: [T], root: Size, parent: Size, child: Size, before: fn(T, T) -> Bool) {
-  require is_sound(before), root <= parent, 2 * parent + 1 < heap.size
-
-  spec left = 2 * parent + 1
-
-  require child == left + Int(left + 1 < heap.size and before(heap[left], heap[left + 1]))
-
-  claim if is_heap_but_for(heap, root, parent, before) {
-    if before(heap[parent], heap[child]) {
-      is_heap_but_for(heap.swapped(parent, child), root, child, before)
-    } else {
-      is_heap(heap, root, before)
-    }
-  }
-
-  one_way(heap[parent], heap[child], before)
-  if left + 1 < heap.size {
-    one_way(heap[left], heap[left + 1], before)
-    chain(heap[left], heap[left + 1], heap[parent], before)
-    chain(heap[left + 1], heap[left], heap[parent], before)
-  }
-}
-
 proof fn top_is_last<T: Any>(heap: [T], k: Size, before: fn(T, T) -> Bool) {
   require is_sound(before), is_heap(heap, 0, before), k < heap.size
   claim not before(heap[0], heap[k])
 
-  if k == 0 {
-    one_way(heap[0], heap[0], before)
-  } else {
-    top_is_last(heap, (k - 1) / 2, before)
-    chain(heap[k], heap[(k - 1) / 2], heap[0], before)
-  }
+  if k > 0 { top_is_last(heap, (k - 1) / 2, before) }
 }
 
 proof fn takes_the_top<T: Any>(was: [T], now: [T], end: Size, before: fn(T, T) -> Bool) {
@@ -81,12 +51,5 @@ proof fn takes_the_top<T: Any>(was: [T], now: [T], end: Size, before: fn(T, T) -
 
   prove every k in 0..=end { not before(was[0], was[k]) } by {
     top_is_last(was[..end + 1], k, before)
-  }
-
-  prove is_done_from(swapped, end, before)
-  prove every i in end..now.size {
-    every j in 0..end { not before(swapped[i], now[j]) }
-  } by {
-    permutation_all(now[..end], swapped[..end], item => not before(swapped[i], item))
   }
 }

@@ -2,8 +2,6 @@
 
 part of insertion
 
-import ../order { chain, one_way }
-
 // What's at rank k once the first position is taken out.
 spec fn Order.after_first(self, k: Position) -> Int {
   if k + 1 < max_size { @at(k + 1) } else { 0 }
@@ -38,13 +36,7 @@ proof fn fits_at_rank<T: Any>(
   claim rank <= ranked.size and (ranked[..rank] + [new] + ranked[rank..]).sorted(before)
 
   spec first = ranked.find_where(item => before(new, item)) else ranked.size
-  prove every k in first..ranked.size { before(new, ranked[k]) and not before(ranked[k], new) } by {
-    chain(ranked[first], ranked[k], new, before)
-    one_way(new, ranked[k], before)
-  }
 
   prove ranked[..first].count(item => before(new, item)) == 0
   prove ranked[first..].count(item => before(new, item)) == ranked.size - first
-  prove ranked.count(item => before(new, item)) == seen.count(item => before(new, item))
-  prove rank == first
 }

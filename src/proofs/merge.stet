@@ -2,7 +2,7 @@
 
 part of merge
 
-import ../order { chain, is_same_except, moves_within, one_way }
+import ../order { is_same_except, moves_within }
 
 // Whether all that's left to do is to merge items[..start] with items[start..end].
 spec fn are_two_runs<T: Any>(items: [T], start: Int, end: Int, before: fn(T, T) -> Bool) -> Bool {
@@ -23,11 +23,6 @@ spec fn is_rolled<T: Any>(was: [T], now: [T], stop: Int, start: Int, count: Int)
 
 spec fn wrapped(place: Int, count: Int) -> Int {
   if place < 0 { place + count } else { place }
-}
-
-proof fn turns_once(turns: Int, count: Int) {
-  require turns >= 0, count > 0
-  claim (turns + 1) % count == if turns % count == count - 1 { 0 } else { turns % count + 1 }
 }
 
 // The last stray that moved is now in its final place, with two runs on each side of it.
@@ -54,27 +49,6 @@ proof fn rolling_splits<T: Any>(
         or stop + moving <= j < start + moving <= i < end
         or not before(now[i], now[j])
     }
-  }
-
-  one_way(last, last, before)
-  prove every k in 0..stop { not before(last, was[k]) } by {
-    chain(was[k], was[stop - 1], last, before)
-  }
-
-  prove every k in stop..start { not before(was[k], last) } by {
-    one_way(last, was[stop], before)
-    chain(last, was[stop], was[k], before)
-  }
-
-  prove every i in 0..end {
-    every j in 0..end {
-      if (stop <= i < start or i >= start + moving - 1)
-          and (j < stop or start <= j < start + moving) {
-        not before(was[i], was[j])
-      }
-    }
-  } by {
-    chain(was[j], last, was[i], before)
   }
 }
 

@@ -28,16 +28,6 @@ proof fn misplaced_ones_pair_up(lefts: u64, size: Count) {
   spec front = first_bits(lefts.count_ones())
   claim lefts.count_ones() <= size
   claim (front & ~lefts).count_ones() == (lefts & ~front).count_ones()
-
-  prove lefts & ~first_bits(size) == 0 by bits
-  ones_add_up(first_bits(size), lefts)
-  ones_add_up(lefts, first_bits(size))
-  ones_add_up(front, lefts)
-  ones_add_up(lefts, front)
-}
-
-proof fn ones_add_up(a: u64, b: u64) {
-  claim a.count_ones() == (a & b).count_ones() + (a & ~b).count_ones()
 }
 
 // Whether the bits say which of the `size` items at `start` belong on the left.

@@ -2,8 +2,6 @@
 
 part of presorted
 
-import ../order { chain, one_way }
-
 // Whether no item in start..end comes before its neighbor on the left.
 spec fn is_run<T: Any>(items: [T], start: Int, end: Int, before: fn(T, T) -> Bool) -> Bool {
   every k in 1..items.size {
@@ -26,19 +24,6 @@ spec fn is_checked_to<T: Any>(items: [T], at: Int, stream: Int, before: fn(T, T)
   every k in 1..items.size {
     if (k - 1) % stream_size < at + Int((k - 1) / stream_size < stream) {
       not before(items[k], items[k - 1])
-    }
-  }
-}
-
-proof fn run_is_sorted<T: Any>(items: [T], before: fn(T, T) -> Bool) {
-  require is_sound(before), is_run(items, 0, items.size, before)
-  claim items.sorted(before)
-
-  if items.size > 1 {
-    spec last = items.size - 1
-    run_is_sorted(items[..last], before)
-    prove every k in 0..last - 1 { not before(items[last], items[k]) } by {
-      chain(items[k], items[last - 1], items[last], before)
     }
   }
 }

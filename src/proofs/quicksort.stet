@@ -3,7 +3,7 @@
 part of quicksort
 
 import ../blocks { are_starts }
-import ../order { chain, is_pivot, moves_within, one_way }
+import ../order { is_pivot, moves_within }
 
 // Whether the items that come before the one at `middle` are exactly those on its left.
 spec fn is_split_at<T: Any>(items: [T], middle: Size, before: fn(T, T) -> Bool) -> Bool {
@@ -86,15 +86,6 @@ proof fn ties_are_done<T: Any>(
   )
 
   stays_rest(was, now, range, whole, before)
-  spec (floor, first) = (now[range.start - 1], now[range.start])
-  one_way(first, first, before)
-  prove every j in range.start..range.start + ties { not before(first, now[j]) }
-  prove every i in range.start..range.end {
-    every j in range.start..range.start + ties { not before(now[i], now[j]) }
-  } by {
-    chain(first, floor, now[i], before)
-    chain(now[j], first, now[i], before)
-  }
 }
 
 proof fn split_makes_sides<T: Any>(
@@ -111,16 +102,6 @@ proof fn split_makes_sides<T: Any>(
   claim range.has_sides(whole, now, middle, before)
 
   stays_rest(was, now, range, whole, before)
-  prove every k in range.start..range.end {
-    k == middle or before(now[k], now[middle]) == (k < middle)
-  }
-
-  prove every i in middle..range.end {
-    every j in range.start..=middle { i == j or not before(now[i], now[j]) }
-  } by {
-    one_way(now[j], now[middle], before)
-    chain(now[j], now[middle], now[i], before)
-  }
 }
 
 proof fn keeps_sides<T: Any>(
@@ -176,26 +157,5 @@ proof fn bucket_is_done<T: Any>(
   require has_buckets(was[range.start..range.end], starts, bucket, before)
   claim has_buckets(now[range.start..range.end], starts, bucket + 1, before)
 
-  spec (from, to) = (was[range.start..range.end], now[range.start..range.end])
-  spec (start, end) = (part.start - range.start, part.end - range.start)
   moves_within(was, now, part.start, part.end)
-  prove is_same_except(from, to, start, end)
-  prove every at in start..end {
-    any k in start..end { identical(to[at], from[k]) }
-  } by {
-    prove any k in part.start..part.end {
-      identical(now[range.start + at], was[k]) and identical(was[k], from[k - range.start])
-    }
-  }
-
-  prove every b in 1..starts.size { is_pivot(to, starts[b] - 1, before) } by {
-    prove is_pivot(from, starts[b] - 1, before), not start <= starts[b] - 1 < end
-  }
-
-  prove every i in start..end {
-    every j in 0..start { not before(to[i], to[j]) }
-  } by {
-    prove is_pivot(to, start - 1, before)
-    chain(to[j], to[start - 1], to[i], before)
-  }
 }

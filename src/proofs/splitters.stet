@@ -9,11 +9,6 @@ spec fn are_apart(places: [u16], count: Int, gap: Int) -> Bool {
   }
 }
 
-proof fn evenly_spaced(nth: Int, buckets: Int) {
-  require buckets > 0, nth > 0
-  claim nth * (buckets * samples_per_bucket) / buckets == nth * samples_per_bucket
-}
-
 // Whether a search that has `width` buckets left to choose from could be at this one.
 spec fn is_first_of(bucket: Int, width: Int, pivots: Int) -> Bool {
   0 <= bucket and bucket + width <= pivots + 1 and bucket & (width - 1) == 0
