@@ -43,12 +43,21 @@ pub fn partition<T: Any, E>(
   claim terminates
 
   chosen = splitters.choose(edit items, before)
-  spec chosen_pivots = items[items.size - chosen.count()..]
+  spec (undealt, first_pivot) = (items, items.size - chosen.count())
+  spec chosen_pivots = items[first_pivot..]
   var dealt = Blocks { size: blocks.size_for(items.size) }
   proof blocks_have_room(items.size, chosen.buckets(), dealt.size)
   items.edit_split(items.size - chosen.count(), (edit others, pivots) => {
     dealt.deal(edit others, pivots, ties_only: chosen.are_common, before)
   })
+
+  // Going by parts saves the prover a long search.
+  prove is_permutation(items, undealt) by {
+    prove is_permutation(items[..first_pivot], undealt[..first_pivot])
+    prove identical(items[first_pivot..], chosen_pivots)
+    prove identical(items, items[..first_pivot] + chosen_pivots)
+    prove identical(undealt, undealt[..first_pivot] + chosen_pivots)
+  }
 
   prove is_permutation(items, old items)
   sort_loose(edit items[dealt.full * dealt.size..], edit starts[..chosen.buckets()], before)

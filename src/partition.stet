@@ -21,8 +21,8 @@ pub data Split {
   crossings: Size,
 }
 
-// It's opaque so that a user's build doesn't prove it to remove a guard. That takes the same
-// counting of bits as a `decreases` in `partition` would, and costs seconds for each comparison.
+// It's opaque so that a user's build doesn't try it on a guard. That means counting bits, which
+// costs seconds for each comparison.
 pub spec fn Split.is_inside(self, size: Int) -> Bool {
   opaque
   @boundary <= size
@@ -53,6 +53,7 @@ pub fn partition<T: Any, E>(edit items: [T], goes_left: fn(T) -> Bool fails E) -
     invariant is_split_around(items, low, high, goes_left)
     invariant left == 0 or marks(~left, items, low, block_size, goes_left)
     invariant right == 0 or marks(right, items, high - block_size, block_size, goes_left)
+    decreases high - low
 
     if left == 0 { left = ~note(items[low..low + block_size], goes_left) }
     if right == 0 { right = note(items[high - block_size..high], goes_left) }
