@@ -97,12 +97,12 @@ proof fn moving_lays_out<T: Any>(
   starts: [Size],
   size: BlockSize,
 ) {
-  require starts.size > 0,
+  require 0 < starts.size <= max_buckets,
     are_starts(starts, starts[starts.size - 1]),
     every owner in owners { owner < starts.size }
   require moving == owners.size + starts[starts.size - 1] / size,
     moving * size <= was.size,
-    now.size == was.size
+    now.size == was.size <= Size.largest()
   require are_places(places, moving, owners, in_blocks(starts, size))
   require moving <= labels.size, every k in 0..moving { labels[k] == k }
   require follow_labels(was[..moving * size], places, now[..moving * size], labels, size)

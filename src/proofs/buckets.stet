@@ -75,8 +75,8 @@ proof fn pivot_lands<T: Any>(
     == others.count(item => before(pivot, item)) + pivots.count(item => before(pivot, item))
 }
 
-proof fn count_below<T: Any>(items: [T], pivot: T, at: Size, before: fn(T, T) -> Bool) {
-  require is_sound(before), items.sorted(before), at <= items.size
+proof fn count_below<T: Any>(items: [T], pivot: T, at: Int, before: fn(T, T) -> Bool) {
+  require is_sound(before), items.sorted(before), 0 <= at <= items.size
   claim (items.count(item => before(item, pivot)) > at)
     == (at < items.size and before(items[at], pivot))
 
@@ -247,6 +247,7 @@ proof fn buckets_are_in_order<T: Any>(
   before: fn(T, T) -> Bool,
 ) {
   require is_assembled(blocks, was, cuts, now, starts, pivots, ties_only, before)
+  require now.size <= Size.largest()
   claim if ties_only {
     now.sorted(before)
   } else {
