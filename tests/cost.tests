@@ -26,6 +26,10 @@ test "keys that are in order, either way, take one pass" {
   expect cost_per_key(shape.keys(size)) <= 1.01
 }
 
+test "a falling column that's mostly zeros takes one pass" {
+  expect cost_per_key(List.filled_by(size, i => max(0, size / 20 - i))) <= 1.01
+}
+
 test "one stray key, anywhere, costs almost nothing more" {
   var keys = each(Shape.ascending, :descending).keys(size)
   keys[each(0, size / 3, size - 1)] = each(-size, size)
