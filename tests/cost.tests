@@ -26,6 +26,24 @@ test "keys that are in order, either way, take one pass" {
   expect cost_per_key(shape.keys(size)) <= 1.01
 }
 
+// Rising keys, with `below` different ones, then one value repeated, and then `above` more.
+fn with_ties(count: Size, below: Size, above: Size) -> List<Int> {
+  List.filled_by(count, i => min(0, i - below) + max(0, i + 1 - (count - above)))
+}
+
+test "keys that are in order, either way, take one pass wherever their ties are" {
+  edges = [0, 1, 2, 3, 10, size / 40, size / 17, size / 9, size / 2]
+  var keys = with_ties(size, below: each(edges), above: each(edges))
+  if each(false, true) { keys.reverse() }
+  expect cost_per_key(keys) <= 1.01
+}
+
+test "any shape takes one pass once it's sorted, either way" (shape: Shape, seed: u32) {
+  keys = shape.keys(size, seed).sorted()
+  expect cost_per_key(keys) <= 1.01
+  expect cost_per_key(keys.reversed()) <= 1.01
+}
+
 test "a falling column that's mostly zeros takes one pass" {
   expect cost_per_key(List.filled_by(size, i => max(0, size / 20 - i))) <= 1.01
 }
