@@ -35,12 +35,13 @@ pub fn try_finish<T: Any, E>(edit items: [T], before: fn(T, T) -> Bool fails E) 
   claim never panics except ["deep recursion"]
   claim terminates
 
-  var checked = 0
-  if not sample_is_in_order(items, before) {
-    if not sample_is_in_order(items, (a, b) => before(b, a)) { return false }
-    checked = reverse_and_check(edit items, before)
-  }
+  may_rise = sample_is_in_order(items, before)
+  may_fall = sample_is_in_order(items, (a, b) => before(b, a))
+  if not may_rise and not may_fall { return false }
 
+  // A sample of ties is in order both ways, and then only the ends can tell.
+  is_falling = may_fall and (not may_rise or ends_fall(items, before))
+  checked = if is_falling { reverse_and_check(edit items, before) } else { 0 }
   kept = move_strays_to_end(edit items, checked, before) else return false
 
   // allow(deep-input): each `decreases` on the way is a logarithm, which `stet prove` checks.
@@ -60,6 +61,15 @@ fn sample_is_in_order<T: Any, E>(items: [T], before: fn(T, T) -> Bool fails E) -
   }
 
   true
+}
+
+// Whether the last items come before the first. Three pairs vote, so that one stray can't decide.
+fn ends_fall<T: Any, E>(items: [T], before: fn(T, T) -> Bool fails E) -> Bool fails E {
+  require items.size >= 3
+
+  var votes = 0
+  for i in 0..3 { votes += Int(before(items[items.size - 1 - i], items[i])) }
+  votes >= 2
 }
 
 // Reverses the items, and returns how many at each end are then known to be in order. Checking them
