@@ -54,6 +54,12 @@ test "one stray key, anywhere, costs almost nothing more" {
   expect cost_per_key(keys) <= 1.02
 }
 
+test "a stray key a sixteenth of the way in costs almost nothing more" {
+  var keys = each(Shape.descending, :ascending).keys(size)
+  keys[size / 16] = keys[size - 1]
+  expect cost_per_key(keys) <= 1.02
+}
+
 test "a few late entries after sorted keys take little over one pass" {
   count = each(size / 4, size * 4)
   late = Shape.shuffled.keys(10).map(key => key % count)
