@@ -48,7 +48,20 @@ test "a falling column that's mostly zeros takes one pass" {
   expect cost_per_key(List.filled_by(size, i => max(0, size / 20 - i))) <= 1.01
 }
 
-test "one stray key, anywhere, costs almost nothing more" {
+// The list is short so that every place can be tried, and so the few extra comparisons show more.
+test "one stray key, in any place at all, takes little over one pass" {
+  count = 512
+  rising = each(Shape.ascending.keys(count), with_ties(count, below: 12, above: 12))
+  (is_reversed, stray) = (each(false, true), each(-count, count))
+  for at in 0..count {
+    var keys = copy rising
+    keys[at] = stray
+    if is_reversed { keys.reverse() }
+    expect cost_per_key(keys) <= 1.12
+  }
+}
+
+test "one stray key in a long list costs almost nothing more" {
   var keys = each(Shape.ascending, :descending).keys(size)
   keys[each(0, size / 3, size - 1)] = each(-size, size)
   expect cost_per_key(keys) <= 1.02
