@@ -35,8 +35,8 @@ pub fn try_finish<T: Any, E>(edit items: [T], before: fn(T, T) -> Bool fails E) 
   claim never panics except ["deep recursion"]
   claim terminates
 
-  may_rise = sample_is_in_order(items, before)
-  may_fall = sample_is_in_order(items, (a, b) => before(b, a))
+  may_rise = looks_sorted(items, before)
+  may_fall = looks_sorted(items, (a, b) => before(b, a))
   if not may_rise and not may_fall { return false }
 
   // A sample of ties is in order both ways, and then only the ends can tell.
@@ -50,13 +50,23 @@ pub fn try_finish<T: Any, E>(edit items: [T], before: fn(T, T) -> Bool fails E) 
   true
 }
 
-// The sample is evenly spread, but avoids the ends, where strays are most likely.
-fn sample_is_in_order<T: Any, E>(items: [T], before: fn(T, T) -> Bool fails E) -> Bool fails E {
-  require items.size >= sample_size
+// The two samples share no item, so one stray can't spoil both. They avoid the ends, where strays
+// are most likely.
+fn looks_sorted<T: Any, E>(items: [T], before: fn(T, T) -> Bool fails E) -> Bool fails E {
+  require items.size >= 2 * sample_size
+
+  step = items.size / sample_size
+  sample_is_in_order(items, step / 2, before) or sample_is_in_order(items, step / 4, before)
+}
+
+// The sample is evenly spread, from the item at `first`.
+fn sample_is_in_order<T: Any, E>(items: [T], first: Size, before: fn(T, T) -> Bool fails E) -> Bool
+    fails E {
+  require first < items.size / sample_size
 
   step = items.size / sample_size
   for i in 1..sample_size {
-    at = i * step + step / 2
+    at = first + i * step
     if before(items[at], items[at - step]) { return false }
   }
 
