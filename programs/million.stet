@@ -26,7 +26,11 @@ fn main() {
   // The lower limit shows that the attack worked, and so that the sort reached heapsort.
   hostile = adversary.hostile_keys(size)
   check_keys("hostile", hostile, 3.0 * F64(log2_size), least: 2.0 * F64(log2_size))
-  check_keys("2^20 hostile", adversary.hostile_keys(1 << 20), 3.0 * F64(log2_size))
+
+  // How many chances the splits into buckets leave over depends on the size.
+  for log2 in 16..=21 {
+    check_keys("2^{log2} hostile", adversary.hostile_keys(1 << log2), 3.0 * F64(log2))
+  }
 
   // These are on both sides of the most keys that one split into buckets can set aside.
   for count in [100, 1023, 1200, 3000] {

@@ -179,6 +179,7 @@ fn sort_by_buckets<T: Any, E>(edit items: [T], range: Range, before: fn(T, T) ->
 
   // Each level costs a chance, as if it were lopsided. If it wasn't, it halved the range, which
   // then needs one fewer.
+  prove chosen.levels <= range.chances
   chances = max(0, range.chances - chosen.levels)
   spec places = starts[..chosen.buckets()]
   for bucket in 0..chosen.buckets() {
