@@ -9,7 +9,7 @@ import ./order { is_same_except, is_sound }
 import ./partition { Split, partition }
 import ./pivot
 import ./presorted
-import ./splitters { max_buckets }
+import ./splitters { max_buckets, max_levels }
 
 // A shorter range has too few items for even two buckets.
 const min_bucket_threshold = 2 * splitters.items_per_bucket
@@ -97,7 +97,7 @@ fn sort_range<T: Any, E>(edit items: [T], whole: Range, before: fn(T, T) -> Bool
     if range.chances == 0 { return heapsort.sort(edit items[start..end], before) }
     if range.may_be_sorted and presorted.try_finish(edit items[start..end], before) { return }
 
-    if range.size() >= range.bucket_threshold {
+    if range.size() >= range.bucket_threshold and range.chances >= max_levels {
       sort_by_buckets(edit items, range, before)
       proof if is_ready { stays_rest(unsplit, items, range, whole, before) }
       return
@@ -165,7 +165,8 @@ fn sort_range<T: Any, E>(edit items: [T], whole: Range, before: fn(T, T) -> Bool
 // its own, so that short ranges don't have its table in their frames.
 fn sort_by_buckets<T: Any, E>(edit items: [T], range: Range, before: fn(T, T) -> Bool fails E)
     fails E {
-  require range.end <= items.size, range.size() >= range.bucket_threshold, range.chances > 0
+  require range.end <= items.size, range.size() >= range.bucket_threshold
+  require range.chances >= max_levels
   decreases range.depth() - 1
   claim is_permutation(items, old items)
   claim is_same_except(old items, items, range.start, range.end)
@@ -179,8 +180,7 @@ fn sort_by_buckets<T: Any, E>(edit items: [T], range: Range, before: fn(T, T) ->
 
   // Each level costs a chance, as if it were lopsided. If it wasn't, it halved the range, which
   // then needs one fewer.
-  prove chosen.levels <= range.chances
-  chances = max(0, range.chances - chosen.levels)
+  chances = range.chances - chosen.levels
   spec places = starts[..chosen.buckets()]
   for bucket in 0..chosen.buckets() {
     invariant if is_sound(before) {

@@ -6,7 +6,7 @@ import random
 import ./order { is_sound }
 import ./quicksort
 
-const max_levels = 10
+pub const max_levels = 10
 pub const max_buckets = 1 << max_levels
 const samples_per_bucket = 8
 
