@@ -2,6 +2,7 @@
 // crawl.
 import pdqsort
 import random
+import ./adversary
 import ./model { has_same_items, numbered }
 import ./shapes { Shape }
 
@@ -72,22 +73,34 @@ test "NaNs don't lose the numbers among them" {
 
 data Canceled { after: Int }
 
-test "a comparison's failure stops the sort, and loses no item" {
-  keys = each(Shape.all).keys(300)
+// Has the comparison fail at this many points, spread over a sort of the keys.
+fn expect_failures_to_stop(keys: [Int], points: Size) {
   var needed = 0, finished = numbered(keys)
   pdqsort.sort(edit finished, (a, b) => {
     needed += 1
     a.key < b.key
   })
 
-  for limit in 0..needed by needed / 20 + 1 {
+  for limit in 0..needed by needed / points + 1 {
     var items = numbered(keys), calls = 0
     expect pdqsort.sort(edit items, (a, b) => {
-      if calls == limit { fail Canceled { after: calls } }
       calls += 1
+      if calls == limit + 1 { fail Canceled { after: limit } }
       a.key < b.key
     }) fails Canceled { after: limit }
 
-    expect has_same_items(items, keys)
+    expect calls == limit + 1 and has_same_items(items, keys)
   }
+}
+
+test "a comparison's failure stops the sort, and loses no item" {
+  expect_failures_to_stop(each(Shape.all).keys(300), points: 20)
+}
+
+test "a failure also stops the check of a long run, and a split into buckets" {
+  expect_failures_to_stop(each(Shape.ascending, :eight_values, :shuffled).keys(66_000), points: 5)
+}
+
+test "a failure also stops heapsort" {
+  expect_failures_to_stop(adversary.hostile_keys(300), points: 20)
 }
