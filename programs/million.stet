@@ -32,6 +32,10 @@ fn main() {
     check_keys("2^{log2} hostile", adversary.hostile_keys(1 << log2), 3.0 * F64(log2))
   }
 
+  // Ties in the sample pass for common keys, and the rest are then sorted with fresh chances.
+  tied = adversary.hostile_keys(size, ties: 16)
+  check_keys("tied hostile", tied, 4.0 * F64(log2_size), least: 2.0 * F64(log2_size))
+
   // These are on both sides of the most keys that one split into buckets can set aside.
   for count in [100, 1023, 1200, 3000] {
     check_keys("{count} values", Shape.shuffled.keys(size).map(key => key % count), 16.0)

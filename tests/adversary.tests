@@ -6,14 +6,15 @@
 import pdqsort
 import random
 
-pub fn hostile_keys(size: Size) -> List<Int> {
+// Each key is given to `ties` items.
+pub fn hostile_keys(size: Size, ties: Size = 1) -> List<Int> {
   undecided = size
   var keys = List.filled(size, undecided), next_key = 0, rng = random.new(1)
   var positions = List.filled_by(size, i => i)
   pdqsort.sort(edit positions, (a, b) => {
     if keys[a] == undecided and keys[b] == undecided {
       // Any fixed choice would make the keys look sorted, one way or the other.
-      keys[if rng.chance(0.5) { a } else { b }] = next_key
+      keys[if rng.chance(0.5) { a } else { b }] = next_key / ties
       next_key += 1
     }
 
