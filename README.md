@@ -31,8 +31,9 @@ before `b`, so compare with `<`, or with `>` for the largest first.
 - Items that tie may change places, but the same input always gives the same result. To break ties,
   compare tuples, as in `(a.minutes, a.number) < (b.minutes, b.number)`.
 - Items are only swapped, so they needn't be copyable, and nothing is allocated. A sort of 65,536
-  items or more takes about 85 KB of stack, or 100 KB for a million hostile keys. A shorter one
-  takes about 4 KB.
+  items or more takes about 85 KB of stack, or 95 KB for a million hostile keys. A shorter one
+  takes about 4 KB. Items much larger than a logbook's entry take more: with 4 KB each, a long sort
+  takes about 135 KB and a shorter one 60 KB.
 - If `before` is inconsistent (as `<` is on floats with a NaN among them), the order means nothing,
   but every item is still there, and the cost is still order n log n.
 - If `before` fails, say to cancel a sort, `sort` fails with it. Every item is still there, in some
@@ -52,7 +53,7 @@ programs/stet.sh runs `stet` there with this package added.
 | When | It | In src/ |
 |-|-|-|
 | A range has up to 16 items | Uses an insertion sort that doesn't branch on comparisons | insertion.stet |
-| A range looks sorted, either way | Finishes it in one pass, and takes out any strays, up to about a seventh of it | presorted.stet |
+| A range looks sorted, either way | Finishes it in one pass, and takes out any strays: up to about 7% of it, or 1% if they're all at the front | presorted.stet |
 | There were strays | Sorts them, and merges them back in groups | merge.stet |
 | A range has 65,536 items or more | Splits it around up to 1,023 pivots at once, so that it's fetched from memory less often | buckets.stet, splitters.stet, blocks.stet |
 | Most items tie with those pivots | Sets all their ties aside in that one split | buckets.stet |
@@ -97,6 +98,9 @@ Here each sort gets a fresh copy of its items, which makes the logbook's times l
 | Ints, descending with ties | 0.4 | 20 | 10 |
 | Ints, built to defeat pdqsort | 64 | 22 | 10 |
 
+Keys that are built to defeat this sort take much longer in a logbook: about 280 ms by a number,
+650 ms by text, and a second for row numbers that look up text.
+
 For bare numbers in no order, Stet's own sorts are as fast or faster. Each comparison that a program
 sorts by adds about 60 KB of code. To get the full tables on your machine:
 
@@ -125,6 +129,10 @@ Where the proofs stop:
   as given. Your build doesn't repeat them. It makes only a brief search, so `stet add` tells of 47
   unproved guards and 1 loop that may not end. Those guards stay in your program, but the third
   proof shows that none of them can fail, and that the loop ends.
+- A claim of your own can rest on these, as in programs/claims.stet. Your `stet prove` then repeats
+  them for your item's type, which takes a minute or two. slow/claims.sh checks that it can.
+- A program that says `must not panic` can't use this package, as Stet doesn't accept these proofs
+  for its guards and its recursion there. `must only panic explicitly` is fine.
 
 The compiler checks that the sort allocates nothing, and that it uses no clock, outside randomness
 or other port.
@@ -136,9 +144,11 @@ These are tested:
   compared with Stet's own sort, up to three million keys. So are floats, row numbers, and
   comparisons that count their calls or could fail.
 - **No item is lost,** with five kinds of inconsistent comparison, and ones that fail partway.
-- **The comparisons are few.** Sorted keys take one pass, and eight different values take about five
-  at most. Keys from an adversary that watches the sort stay under 3 n log2 n, and inconsistent
-  comparisons under 4 n log2 n.
+- **A comparison's failure stops the sort at once,** and reaches the caller.
+- **The comparisons are few.** Sorted keys take one pass, either way, with any ties and with one
+  stray anywhere. Eight different values take about five at most. Keys from an adversary that
+  watches the sort stay under 3 n log2 n, or 4 if it uses ties, and inconsistent comparisons under
+  4 n log2 n. Those limits are for the attacks that are tried, and another might cost more.
 - **All of the work is limited, swaps included** (test/work.sh). At 32,768 keys and at a million,
   it's held to a multiple of n for sorted keys, few values and strays, and of n log2 n for other
   patterns, hostile keys and lies.
