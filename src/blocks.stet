@@ -94,10 +94,13 @@ internal fn Blocks.deal<T: Any, E>(
 
     // With a fixed count this loop would be unrolled, to tens of KB of code for each comparison.
     for i in start..min(start + batch_size, items.size) {
+      // Dealing only swaps.
       invariant is_permutation(items, old items)
 
-      // Each bucket has one open block, and every item that's been dealt is in one of its own.
+      // Each bucket has one open block.
       invariant is_dealing(@labels, heads, opened, count, size)
+
+      // Every item that's been dealt is in one of its own bucket's blocks.
       invariant is_filled(items, @labels, heads, size, pivots, ties_only, before)
       invariant opened + in_open_blocks(heads, size) <= i
       invariant every k in i..items.size { identical(items[k], noted[k]) }
@@ -126,6 +129,8 @@ internal fn Blocks.deal<T: Any, E>(
   @full = opened / size - count
   spec (filled, gapped) = (items, @labels)
   @close_gaps(edit items[..opened])
+
+  // The blocks took their labels with them, so each still holds its own bucket's items.
   proof filling_ends(
     filled, gapped, heads, items, @labels, opened, @full, size, pivots, ties_only, before,
   )

@@ -11,6 +11,7 @@ pub fn sort<T: Any, E>(edit items: [T], before: fn(T, T) -> Bool fails E) fails 
   claim terminates
 
   for root in reverse 0..items.size / 2 {
+    // The heap grows from the leaves up.
     invariant if is_sound(before) { is_heap(items, root, before) }
 
     sift_down(edit items, root, before)

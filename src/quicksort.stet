@@ -135,6 +135,8 @@ fn sort_range<T: Any, E>(edit items: [T], whole: Range, before: fn(T, T) -> Bool
       for side in [left, right] {
         invariant is_permutation(items, old items),
           is_same_except(old items, items, whole.start, whole.end)
+
+        // Shuffling keeps each item on its side of the pivot.
         invariant if is_ready { range.has_sides(whole, items, middle, before) }
 
         if side.size() > insertion.max_size {

@@ -27,13 +27,6 @@ spec fn is_filled<T: Any>(
     }
 }
 
-proof fn place_in_block(at: Int, block: Int, size: Int) {
-  require at >= 0, size > 0
-  claim (at / size < block) == (at < block * size),
-    (at / size > block) == (at >= block * size + size)
-  claim at / size != block or at % size == at - block * size
-}
-
 // The item at `from` is dealt to its bucket, which may close that bucket's block.
 proof fn filling_goes_on<T: Any>(
   items: [T],
@@ -59,8 +52,6 @@ proof fn filling_goes_on<T: Any>(
   spec next_labels = if closes { labels.with_item_at(head / size, u16(bucket)) } else { labels }
   spec next_heads = heads.with_item_at(bucket, if closes { opened } else { head + 1 })
   claim is_filled(dealt, next_labels, next_heads, size, pivots, ties_only, before)
-
-  next_place(head, size)
 }
 
 proof fn filling_ends<T: Any>(

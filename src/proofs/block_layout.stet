@@ -156,16 +156,11 @@ proof fn moved_item_is_placed<T: Any>(
     from % size == at % size
   claim is_placed(was, item, at, bucket, owners, starts, starts.size, size)
 
-  place_in_block(from, moving, size)
   block_for_place(places, moving, owners, in_blocks(starts, size), from / size, bucket)
   place_in_bucket(at, starts[bucket], owners, bucket, size)
   place_in_bucket(at, starts[bucket], owners, bucket + 1, size)
   if bucket + 1 < starts.size {
     place_in_bucket(at, starts[bucket + 1], owners, bucket + 1, size)
-  }
-
-  prove if from / size == owners.size + at / size - blocks_before(owners, bucket + 1) {
-    from == owners.size * size + at - items_before(owners, bucket + 1, size)
   }
 }
 
@@ -211,10 +206,7 @@ proof fn overhang_moves<T: Any>(
 
     prove is_placed(first, was[from], from, b, owners, starts, bucket + 1, size)
     prove is_placed(first, was[from], from, bucket, owners, starts, bucket + 1, size)
-    if b < bucket {
-      rounding_keeps_order(starts[b], starts[b + 1], size)
-      rounding_keeps_order(starts[b + 1], starts[bucket], size)
-    }
+    if b < bucket { rounding_keeps_order(starts[b], starts[b + 1], size) }
   }
 }
 

@@ -94,7 +94,6 @@ proof fn dealing_goes_on(
         == in_open_blocks(heads, size) + 1
   }
 
-  unfold is_dealing(labels, heads, opened, count, size)
   next_place(at, size)
   if (at + 1) % size == 0 { next_block(opened, size) }
 }

@@ -89,9 +89,6 @@ proof fn count_above<T: Any>(items: [T], pivot: T, at: Int, before: fn(T, T) -> 
     == (at >= 0 and before(pivot, items[at]))
 
   if at < 0 { return }
-  if before(pivot, items[at]) {} else {
-    prove every k in 0..=at { not before(pivot, items[k]) }
-  }
 }
 
 // Inserting the blocks. `cuts` has where each bucket started among the loose items.
