@@ -1,25 +1,32 @@
 # Notes
 
 ## Open questions about the spec
-- Does "no input may cost more than order n log n" cover an inconsistent comparison? We assume that
-  it does, since a comparison written with `<=`, or a column with a NaN in it, shouldn't freeze the
-  simulator.
-- May a partition have more than one pivot? We assume so, since pivot selection is the builder's
-  choice. A range of 65,536 items or more is split around up to 1,023 at once, still in blocks and
-  without branching on the comparisons. Shorter ranges get the two-way split that the spec describes.
-- Does "a fraction of a second" cover keys that are built to defeat this very sort? We assume that
-  those only have to cost order n log n. A million take up to about a second if they're compared as
-  text. A heapsort that makes fewer comparisons would shorten that, and would need a new proof.
+None.
 
 ## Rules that must always hold
+These are for both `sort` and `sort_stable`, unless they name one.
+
 1. No entry is lost, repeated or changed, whatever the comparison answers, and even if it fails.
 2. With a sound comparison, the keys come out in the order that a simple, slow sort would give.
-3. No logbook and no comparison makes the sort crash, or cost more than order n log n.
+   `sort_stable` gives exactly what such a sort would if it never reordered ties, entry for entry.
+3. No logbook, no comparison and no content of the room makes a sort crash, or cost more than order
+   n log n. That covers inconsistent comparisons.
 4. A column that's already in order, or has only a few different values, takes close to linear time.
-5. The sort works in place, so it needs no memory beyond a little stack.
-6. A million entries are reordered in a fraction of a second, unless their keys are hostile.
-7. The same input always gives the same result.
+   For `sort_stable`, so does one in the opposite order, with or without ties, and one that's in
+   order but for a few late entries at the end. Entries in order take it about one comparison each,
+   and none moves.
+5. A sort allocates nothing, and takes little stack. `sort` needs no other memory. `sort_stable` is
+   lent a room, and needs at most 16 bytes of it for each entry, however large the entries are.
+6. A million logbook entries are reordered in a fraction of a second, even by hostile keys if those
+   are numbers. Hostile keys that are text, or that the caller looks up elsewhere, need only cost
+   order n log n.
+7. The same input always gives the same result, whatever the room held and however large it is.
+8. A `sort_stable` that's cancelled or refused leaves every entry where it was. It stops at its
+   comparison's first failure. With too little room, it's refused before it compares anything, even
+   if the entries are in order, and its failure says how much was needed.
 
 ## Other rules
-- In the demo, a second click on a heading turns the order around, and an unknown heading exits with
-  status 2 before anything is sorted.
+- A long range may be split around many pivots, so long as `sort` keeps the two-way split in blocks
+  for shorter ones.
+- The demo uses `sort_stable`. A second click in a row on a heading puts the largest first, and ties
+  keep the order they had. An unknown heading exits with status 2 before anything is sorted.
