@@ -42,11 +42,16 @@ before `b`, so compare with `<`, or with `>` for the largest first.
 ## The demo
 
 It makes up a million flights, and clicks the headings that you name, or else each in turn.
-programs/demo/columns.stet is the part to copy. The programs are a project of their own, and
-programs/stet.sh runs `stet` there with this package added.
+programs/demo/columns.stet is the part to copy.
 
     programs/stet.sh build demo/main.stet -o "$PWD/tmp/demo"
     tmp/demo aircraft miles miles date
+
+The programs are a project of their own, so that `stet prove` doesn't repeat the package's proofs
+for each of their comparisons. They have a copy of the package in programs/deps/, as a user would,
+so plain `stet` works in programs/ and `stet review` can read them. After you edit the package, run
+programs/update.sh and commit what it writes, or test/programs.sh fails. programs/stet.sh always
+uses the package as it is now.
 
 ## How it works
 

@@ -1,5 +1,6 @@
 #!/bin/sh
-# Runs a stet command on these programs, in a copy of this folder that has the package added.
+# Runs a stet command on these programs, in a copy of this folder that has the package as it is now,
+# even if update.sh hasn't been run since it was edited.
 #
 #     programs/stet.sh build demo/main.stet -o "$PWD/tmp/demo"
 #
@@ -13,10 +14,5 @@ trap 'rm -rf "$copy"' EXIT
 cd "$copy"
 
 cp -R "$package/programs/." .
-mkdir tests
-cp "$package/tests/shapes.stet" tests
-sed 's|^import pdqsort|import local/pdqsort|' "$package/tests/adversary.tests" \
-  > tests/adversary.stet
-
-stet add "$package" local/pdqsort
+"$package/programs/update.sh" "$copy"
 stet "$@"
