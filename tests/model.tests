@@ -16,6 +16,17 @@ pub fn slow_sorted(keys: [Int]) -> List<Int> {
   sorted
 }
 
+// The simple, slow sort that never reorders ties. It puts each item after all that it doesn't have
+// to come before.
+pub fn slow_stable_sorted(items: [Item], before: fn(Item, Item) -> Bool) -> List<Item> {
+  var sorted = List<Item>()
+  for item in items {
+    sorted.insert(sorted.count(earlier => not before(item, earlier)), item)
+  }
+
+  sorted
+}
+
 // Whether these are exactly the items of `numbered(keys)`, in any order.
 pub fn has_same_items(items: [Item], keys: [Int]) -> Bool {
   items.sorted_by(item => item.id) == numbered(keys)
@@ -27,6 +38,7 @@ pub fn is_sorted_from(items: [Item], keys: [Int]) -> Bool {
 }
 
 expect slow_sorted([3, -1, 3, 0]) == [-1, 0, 3, 3]
+expect slow_stable_sorted(numbered([3, -1, 3, -1]), by_key).map(item => item.id) == [1, 3, 0, 2]
 expect is_sorted_from([Item { key: 4, id: 1 }, Item { key: 5, id: 0 }], [5, 4])
 expect not is_sorted_from(numbered([5, 4]), [5, 4])
 expect not is_sorted_from([Item { key: 7, id: 0 }, Item { key: 7, id: 0 }], [7, 7])

@@ -1,0 +1,116 @@
+// With a sound comparison, the stable sort gives exactly what the slow one does.
+import pdqsort
+import random
+import ./model { by_key, numbered, slow_stable_sorted }
+import ./rooms { room_for }
+import ./shapes { Shape }
+
+fn sorts_stably(keys: [Int]) -> Bool {
+  var up = numbered(keys), down = numbered(keys), room = room_for(keys.size)
+  pdqsort.sort_stable(edit up, edit room, by_key)
+  pdqsort.sort_stable(edit down, edit room, (a, b) => a.key > b.key)
+  up == slow_stable_sorted(numbered(keys), by_key)
+    and down == slow_stable_sorted(numbered(keys), (a, b) => a.key > b.key)
+}
+
+test "any keys are sorted stably" (keys: List<Int>) { expect sorts_stably(keys) }
+
+test "every list of up to five keys is sorted stably" {
+  for size in 0..=5 {
+    for digits in 0..size.pow(size) {
+      expect sorts_stably(List.filled_by(size, place => digits / size.pow(place) % size))
+    }
+  }
+}
+
+test "every shape is sorted stably at every size up to 70" {
+  (shape, ties) = (each(Shape.all), each(1, 3))
+  for size in 0..=70 {
+    expect sorts_stably(shape.keys(size, seed: size).map(key => key / ties))
+  }
+}
+
+type LongerSize = Int where 70 <= it <= 600
+
+test "longer lists are sorted stably" (shape: Shape, size: LongerSize, values: u8, seed: u32) {
+  keys = shape.keys(size, seed)
+  expect sorts_stably(if values == 0 { keys } else { keys.map(key => key % Int(values)) })
+}
+
+test "tied keys that fall are turned around, and their ties aren't" {
+  var items = numbered([3, 3, 2, 2, 1, 1]), room = room_for(6)
+  pdqsort.sort_stable(edit items, edit room, by_key)
+  expect items.map(item => item.id + 1) == [5, 6, 3, 4, 1, 2]
+}
+
+data Flight { number: Int, aircraft: Text, minutes: Int }
+
+fn six_flights() -> List<Flight> {
+  aircraft: List<Text> = ["DC-3", "A320", "DC-3", "C172", "A320", "DC-3"]
+  minutes = [90, 60, 30, 60, 45, 30]
+  List.filled_by(6, i => Flight { number: i + 1, aircraft: aircraft[i], minutes: minutes[i] })
+}
+
+fn numbers(flights: [Flight]) -> List<Int> { flights.map(flight => flight.number) }
+
+test "tied flights keep their order, also when the largest come first" {
+  var flights = six_flights(), room = room_for(6)
+  pdqsort.sort_stable(edit flights, edit room, (a, b) => a.aircraft < b.aircraft)
+  expect numbers(flights) == [2, 5, 4, 1, 3, 6]
+  pdqsort.sort_stable(edit flights, edit room, (a, b) => a.aircraft > b.aircraft)
+  expect numbers(flights) == [1, 3, 6, 4, 2, 5]
+  pdqsort.sort_stable(edit flights, edit room, (a, b) => a.aircraft < b.aircraft)
+  expect numbers(flights) == [2, 5, 4, 1, 3, 6]
+}
+
+test "a click keeps the order of the one before among its ties, whatever the room holds" {
+  var rng = random.new(1)
+  drawn = List.filled_by(2 * pdqsort.room_needed(6), _ => rng.between(-1 << 60, 1 << 60))
+  var flights = six_flights(), room = each(room_for(6), drawn)
+  pdqsort.sort_stable(edit flights, edit room, (a, b) => a.minutes < b.minutes)
+  expect numbers(flights) == [3, 6, 5, 2, 4, 1]
+  pdqsort.sort_stable(edit flights, edit room, (a, b) => a.aircraft < b.aircraft)
+  expect numbers(flights) == [5, 2, 4, 3, 6, 1]
+}
+
+data Canceled {}
+
+test "a click that's cancelled at any call leaves the flights as they were" {
+  var sorted = six_flights(), room = room_for(6), needed = 0
+  pdqsort.sort_stable(edit sorted, edit room, (a, b) => {
+    needed += 1
+    a.aircraft < b.aircraft
+  })
+
+  for failing in 1..=needed {
+    var flights = six_flights(), calls = 0
+    expect pdqsort.sort_stable(edit flights, edit room, (a, b) => {
+      calls += 1
+      if calls == failing { fail Canceled {} }
+      a.aircraft < b.aircraft
+    }) fails Canceled {}
+
+    expect calls == failing and flights == six_flights()
+  }
+}
+
+unique type Ticket { seat: Int }
+
+test "a stable sort's items needn't be copyable, and may borrow" {
+  var tickets = List.filled_by(100, i => Ticket { seat: i * 37 % 100 }), room = room_for(100)
+  pdqsort.sort_stable(edit tickets, edit room, (a, b) => a.seat < b.seat)
+  expect tickets.map(ticket => ticket.seat) == List.filled_by(100, i => i)
+
+  var airports = "LOWI KSFO EGLL KSEA EDDF".words().list()
+  pdqsort.sort_stable(edit airports[1..], edit room, (a, b) => a[0] < b[0])
+  expect airports == ["LOWI", "EGLL", "EDDF", "KSFO", "KSEA"]
+}
+
+// The proof of the order leaves out this kind of comparison.
+test "row numbers are sorted stably by floats that they look up" {
+  speeds = each(Shape.all).keys(20_000).map(key => F64(key % 5000 / 3) / 4.0)
+  var rows = List.filled_by(speeds.size, row => row), room = room_for(speeds.size)
+  expected = rows.sorted_by(row => (speeds[row], row))
+  pdqsort.sort_stable(edit rows, edit room, (a, b) => speeds[a] < speeds[b])
+  expect rows == expected
+}
