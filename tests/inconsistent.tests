@@ -3,7 +3,8 @@
 import pdqsort
 import random
 import ./adversary
-import ./model { has_same_items, numbered }
+import ./model { Item, has_same_items, numbered }
+import ./rooms { room_for }
 import ./shapes { Shape }
 
 type Mistake = always_true | coin_toss | rare_lie | or_equal | circular
@@ -103,4 +104,70 @@ test "a failure also stops the check of a long run, and a split into buckets" {
 
 test "a failure also stops heapsort" {
   expect_failures_to_stop(adversary.hostile_keys(300), points: 20)
+}
+
+// Returns what a stable sort with this mistake leaves, and how many comparisons it made.
+fn stably_mistaken(
+  keys: [Int],
+  mistake: Mistake,
+  seed: Int,
+  take room: List<Int>,
+) -> (List<Item>, Int) {
+  var items = numbered(keys), rng = random.new(seed), calls = 0
+  pdqsort.sort_stable(edit items, edit room, (a, b) => {
+    calls += 1
+    mistake.answer(a.key, b.key, edit rng)
+  })
+
+  (items, calls)
+}
+
+test "no mistake makes the stable sort lose an item, or depend on its room" (
+  mistake: Mistake,
+  shape: Shape,
+  size: SmallSize,
+  seed: u32,
+) {
+  keys = shape.keys(size, seed)
+  (items, calls) = stably_mistaken(keys, mistake, seed, room_for(size))
+  expect has_same_items(items, keys)
+
+  drawn = Shape.shuffled.keys(2 * pdqsort.room_needed(size), seed).map(key => key % (size + 1))
+  expect stably_mistaken(keys, mistake, seed, drawn) == (items, calls)
+}
+
+test "no mistake makes the stable sort take over 5 n log2 n comparisons" {
+  keys = Shape.shuffled.keys(100_000).map(key => key % 6)
+  (items, calls) = stably_mistaken(keys, each(Mistake.all), seed: 1, room: room_for(keys.size))
+  expect has_same_items(items, keys)
+  expect calls <= 5 * keys.size * 16
+}
+
+// Has the comparison fail at the first call, at the last, and at this many between.
+fn expect_failures_to_move_nothing(keys: [Int], between: Size) {
+  var needed = 0, finished = numbered(keys), room = room_for(keys.size)
+  pdqsort.sort_stable(edit finished, edit room, (a, b) => {
+    needed += 1
+    a.key < b.key
+  })
+
+  for point in 0..=between + 1 {
+    limit = (needed - 1) * point / (between + 1)
+    var items = numbered(keys), calls = 0
+    expect pdqsort.sort_stable(edit items, edit room, (a, b) => {
+      calls += 1
+      if calls == limit + 1 { fail Canceled { after: limit } }
+      a.key < b.key
+    }) fails Canceled { after: limit }
+
+    expect calls == limit + 1 and items == numbered(keys)
+  }
+}
+
+test "a comparison's failure stops the stable sort, with every item where it was" {
+  expect_failures_to_move_nothing(each(Shape.all).keys(100), between: 700)
+}
+
+test "a failure also leaves a long list as it was" {
+  expect_failures_to_move_nothing(Shape.shuffled.keys(100_000), between: 20)
 }
