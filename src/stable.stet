@@ -32,8 +32,14 @@ fn sort_positions<T: Any, E>(
 
   if order.size <= max_short { return insert_each(items, edit order, before) }
 
-  middle = order.size / 2
-  sort_positions(items, edit order[..middle], edit spare, before)
+  run = runs.find_long(items, edit order, edit spare, before)
+  if run == order.size { return }
+
+  middle = run else order.size / 2
+  if run is none {
+    sort_positions(items, edit order[..middle], edit spare, before)
+  }
+
   sort_positions(items, edit order[middle..], edit spare, before)
   runs.merge(items, edit order, middle, edit spare, before)
 }

@@ -37,6 +37,27 @@ test "longer lists are sorted stably" (shape: Shape, size: LongerSize, values: u
   expect sorts_stably(if values == 0 { keys } else { keys.map(key => key % Int(values)) })
 }
 
+type Key = Int where -2 <= it <= 12
+
+// The stretches overlap, tie and rise at their ends, so a run stops in every possible way.
+test "falling stretches and late keys are sorted stably" (stretches: List<List<Key>>, step: Key) {
+  var keys = List<Int>()
+  for nth, stretch in stretches {
+    keys.append(stretch.sorted().map(key => key / 4 - nth * step))
+  }
+
+  expect sorts_stably(keys)
+}
+
+test "a run either way is sorted stably with one key changed, in any place" {
+  (ties, direction, stray) = (each(1, 4), each(1, -1), each(-99, -4, 0, 4, 99))
+  for at in 0..40 {
+    var keys = List.filled_by(40, i => direction * i / ties)
+    keys[at] = stray
+    expect sorts_stably(keys)
+  }
+}
+
 test "tied keys that fall are turned around, and their ties aren't" {
   var items = numbered([3, 3, 2, 2, 1, 1]), room = room_for(6)
   pdqsort.sort_stable(edit items, edit room, by_key)
