@@ -168,6 +168,10 @@ test "a comparison's failure stops the stable sort, with every item where it was
   expect_failures_to_move_nothing(each(Shape.all).keys(100), between: 700)
 }
 
+test "a failure also stops the merging of hostile keys" {
+  expect_failures_to_move_nothing(adversary.hostile_to_stable(300), between: 200)
+}
+
 test "a failure also leaves a long list as it was" {
   expect_failures_to_move_nothing(Shape.shuffled.keys(100_000), between: 20)
 }

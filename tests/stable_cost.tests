@@ -1,5 +1,6 @@
 // The stable sort's cost, counted in comparisons so that it's the same on every machine.
 import pdqsort
+import ./adversary
 import ./model { Item, numbered }
 import ./rooms { room_for }
 import ./shapes { Shape }
@@ -50,6 +51,40 @@ test "a few late entries after keys in order, either way, take one more pass" {
   late = Shape.shuffled.keys(each(1, 10)).map(key => key % count)
   keys = List.filled_by(count, i => i) + late
   expect cost_per_key(keys.map(key => direction * key / ties)) <= passes + 0.05
+}
+
+test "a million entries of six types take a few passes" {
+  expect cost_per_key(Shape.shuffled.keys(1_000_000).map(key => key % 6)) <= 5.0
+}
+
+test "a few different values take a few passes, however many items there are" (seed: u32) {
+  for count in [size / 4, size * 4] {
+    expect cost_per_key(Shape.two_values.keys(count, seed)) <= 3.2
+    expect cost_per_key(Shape.eight_values.keys(count, seed)) <= 6.0
+  }
+}
+
+test "a few values take a few passes, however they're spread" {
+  cycling = List.filled_by(size, i => i % 6)
+  in_blocks = List.filled_by(size, i => i / 100 % 6)
+  ever_rarer = Shape.shuffled.keys(size).map(key => (key % 4096).bit_width() / 2)
+  direction = each(1, -1)
+  expect cost_per_key(each(cycling, in_blocks, ever_rarer).map(key => direction * key)) <= 6.0
+}
+
+// Six rare values are wherever the first pivots come from, and the rest are two common ones.
+test "eight values take a few passes even if the pivots are as bad as can be" {
+  count = 1 << 18
+  (hostile, common) = (adversary.hostile_to_stable(count, ties: 200), Shape.two_values.keys(count))
+  keys = List.filled_by(count, i => if hostile[i] < 6 { hostile[i] } else { 6 + common[i] })
+  expect cost_per_key(keys) <= 16.0
+}
+
+test "keys that are built to defeat the stable sort take under 2 n log2 n comparisons" {
+  keys = adversary.hostile_to_stable(size, ties: each(1, 16))
+
+  // The lower limit shows that the attack worked, and so that this test reaches the merging.
+  expect 1.5 * F64(log2_size) <= cost_per_key(keys) <= 2.0 * F64(log2_size)
 }
 
 test "no shape takes much over n log2 n comparisons" {
