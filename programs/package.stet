@@ -1,3 +1,3 @@
 stet 55
 
-package local/pdqsort sha384:df48faf20002ae49bf3842f30132a9e2ac0da06ab291037340437256c21423a512223c68cdcb228246005c60b4dbafde
+package local/pdqsort sha384:076880d511b46e573edc5d95769fde22a24842288f6a57b05ab6574e9dfa848d922f658ae57ebaf2f2396bf7808c7b22

@@ -13,6 +13,7 @@ mkdir -p tests
 cp "$package/tests/shapes.stet" tests
 sed 's|^import pdqsort|import local/pdqsort|' "$package/tests/adversary.tests" \
   > tests/adversary.stet
+stet fmt --quiet tests/adversary.stet
 
 # The package's tests are left out, as the programs don't need them.
 sources=$(mktemp -d)

@@ -6,19 +6,31 @@ pub type Column = number | date | aircraft | route | minutes | miles | landing
 pub type Direction = up | down
 
 // The column is matched once, and not in the comparison, so that each gets a sort of its own with
-// the comparison compiled into it.
-pub fn sort(edit entries: [Entry], column: Column, direction: Direction) {
+// the comparison compiled into it. Entries that tie keep the order that earlier clicks gave them.
+pub fn sort(edit entries: [Entry], edit room: [Int], column: Column, direction: Direction) {
   match column {
-    :number => pdqsort.sort(edit entries, (a, b) => a.number < b.number)
-    :date => pdqsort.sort(edit entries, (a, b) => a.date.is_before(b.date))
-    :aircraft => pdqsort.sort(edit entries, (a, b) => Int(a.aircraft) < Int(b.aircraft))
-    :route => pdqsort.sort(edit entries, (a, b) => a.route < b.route)
-    :minutes => pdqsort.sort(edit entries, (a, b) => a.minutes < b.minutes)
-    :miles => pdqsort.sort(edit entries, (a, b) => a.miles < b.miles)
-    :landing => pdqsort.sort(edit entries, (a, b) => a.landing < b.landing)
+    :number => sort_by(edit entries, edit room, direction, (a, b) => a.number < b.number)
+    :date => sort_by(edit entries, edit room, direction, (a, b) => a.date.is_before(b.date))
+    :aircraft =>
+      sort_by(edit entries, edit room, direction, (a, b) => Int(a.aircraft) < Int(b.aircraft))
+    :route => sort_by(edit entries, edit room, direction, (a, b) => a.route < b.route)
+    :minutes => sort_by(edit entries, edit room, direction, (a, b) => a.minutes < b.minutes)
+    :miles => sort_by(edit entries, edit room, direction, (a, b) => a.miles < b.miles)
+    :landing => sort_by(edit entries, edit room, direction, (a, b) => a.landing < b.landing)
   }
+}
 
-  if direction is :down { entries.reverse() }
+// Reversing the entries afterward would turn their ties around too.
+fn sort_by(
+  edit entries: [Entry],
+  edit room: [Int],
+  direction: Direction,
+  is_less: fn(Entry, Entry) -> Bool,
+) {
+  match direction {
+    :up => pdqsort.sort_stable(edit entries, edit room, is_less)
+    :down => pdqsort.sort_stable(edit entries, edit room, (a, b) => is_less(b, a))
+  }
 }
 
 pub fn Column.cell(self, entry: Entry) -> Text {

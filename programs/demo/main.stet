@@ -1,6 +1,8 @@
 // Makes up a logbook of a million flights, and clicks the headings that its arguments name. A
-// second click on a heading turns the order around. With no arguments, it clicks each heading once.
+// second click in a row on a heading puts the largest first, and ties always keep their order. With
+// no arguments, it clicks each heading once.
 import unicode
+import local/pdqsort
 import ./columns { Column, Direction }
 import ./logbook { Entry }
 
@@ -24,13 +26,14 @@ fn main() -> u8 {
 }
 
 fn click_through(edit entries: [Entry], clicks: [Column]) {
+  var room = List.filled(pdqsort.room_needed(entries.size), 0)
   var sorted_up_by: Column? = none
   for column in clicks {
     direction: Direction = if sorted_up_by == column { :down } else { :up }
     sorted_up_by = if direction is :up { column } else { none }
 
     start = Clock.monotonic()
-    columns.sort(edit entries, column, direction)
+    columns.sort(edit entries, edit room, column, direction)
     elapsed = Clock.monotonic() - start
 
     Console.print(

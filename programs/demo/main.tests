@@ -12,6 +12,29 @@ test "clicking a heading again turns the order around" {
   ]
 }
 
+// Runs the demo, and returns the numbers of the flights that it shows after each click.
+fn flights_shown(take clicks: List<Text>) -> List<Int> {
+  var stdout = FakeStdout.new()
+  env = FakeEnv { arguments: clicks }
+  code = with Env = env, Console = edit stdout { main() }
+  expect code == 0
+
+  printed = stdout.out.utf8_lossy()
+  printed.lines().filter_map(line => line.words().first()?.to_int())
+}
+
+test "each type's flights stay in date order, either way" {
+  expect flights_shown(["aircraft", "aircraft"]) == [2, 14, 15, 19, 21, 10, 31, 33, 34, 36]
+}
+
+test "each click keeps the order of the one before among its ties" {
+  expect flights_shown(["miles", "miles", "aircraft"]) == [
+    51041, 60683, 71149, 86836, 218563,
+    50154, 94718, 212615, 243210, 479920,
+    95757, 250830, 437711, 471947, 591629,
+  ]
+}
+
 test "a heading that isn't there is refused" {
   var stdout = FakeStdout.new()
   env = FakeEnv { arguments: ["date", "fuel"] }

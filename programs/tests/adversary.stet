@@ -3,23 +3,41 @@
 // It watches a sort, and leaves each key undecided for as long as it can. When two undecided keys
 // meet, one of them becomes the least key that's left, so a pivot soon has a low key. The answers
 // are all consistent, so sorting the finished keys takes the same path again.
-import local/pdqsort
 import random
+import local/pdqsort
 
 // Each key is given to `ties` items.
 pub fn hostile_keys(size: Size, ties: Size = 1) -> List<Int> {
-  undecided = size
-  var keys = List.filled(size, undecided), next_key = 0, rng = random.new(1)
-  var positions = List.filled_by(size, i => i)
-  pdqsort.sort(edit positions, (a, b) => {
-    if keys[a] == undecided and keys[b] == undecided {
-      // Any fixed choice would make the keys look sorted, one way or the other.
-      keys[if rng.chance(0.5) { a } else { b }] = next_key / ties
-      next_key += 1
-    }
+  var adversary = Adversary.new(size, ties), positions = List.filled_by(size, i => i)
+  pdqsort.sort(edit positions, (a, b) => adversary.answer(a, b))
+  adversary.keys
+}
 
-    keys[a] < keys[b]
-  })
+// The same, but built to defeat the stable sort.
+pub fn hostile_to_stable(size: Size, ties: Size = 1) -> List<Int> {
+  var adversary = Adversary.new(size, ties), positions = List.filled_by(size, i => i)
+  var room = List.filled(pdqsort.room_needed(size), 0)
+  pdqsort.sort_stable(edit positions, edit room, (a, b) => adversary.answer(a, b)) catch _ {
+    panic("the room is as large as was asked for")
+  }
 
-  keys
+  adversary.keys
+}
+
+type Adversary { keys: List<Int>, ties: Size, next_key: Int = 0, rng: random.Rng }
+
+fn Adversary.new(size: Size, ties: Size) -> Adversary {
+  Adversary { keys: List.filled(size, size), ties, rng: random.new(1) }
+}
+
+// Whether the item that began at a comes before the one that began at b.
+fn Adversary.answer(edit self, a: Int, b: Int) -> Bool {
+  undecided = @keys.size
+  if @keys[a] == undecided and @keys[b] == undecided {
+    // Any fixed choice would make the keys look sorted, one way or the other.
+    @keys[if @rng.chance(0.5) { a } else { b }] = @next_key / @ties
+    @next_key += 1
+  }
+
+  @keys[a] < @keys[b]
 }

@@ -6,6 +6,7 @@ pub module
 
 import ./src/order { is_sound }
 import ./src/quicksort
+import ./src/stable
 
 // Sorts the items in place. `before(a, b)` returns true if `a` has to come before `b`, so compare
 // with `<` or `>`. Items that tie may change places.
@@ -23,4 +24,35 @@ pub fn sort<T: Any, E>(edit items: [T], before: fn(T, T) -> Bool fails E) fails 
   claim never allocates
 
   quicksort.sort(edit items, before)
+}
+
+// How many Ints of room `sort_stable` needs for this many items, whatever their type. That's 16
+// bytes for each.
+pub fn room_needed(count: Size) -> Int uses nothing { 2 * count }
+
+// The room that `sort_stable` was lent had fewer Ints than it `needed`.
+pub data NotEnoughRoom { needed: Int }
+
+NotEnoughRoom is Shown {
+  fn text(self) -> LogLine { "a stable sort needs room for {@needed} Ints" }
+}
+
+// Sorts the items as `sort` does, except that items which tie stay in the order they were in. So
+// for the largest first, compare with `>`, and don't reverse the result.
+//
+// It allocates nothing, and works in `room`, which needs at least `room_needed(items.size)` Ints.
+// What those hold makes no difference, so one room can serve every sort. With too few, it fails
+// before it compares anything.
+//
+// It takes order n log n steps at worst, whatever `before` answers. If `before` is inconsistent,
+// the items are left in some order, and all are still there. If it fails, no item has moved.
+pub fn sort_stable<T: Any, E>(edit items: [T], edit room: [Int], before: fn(T, T) -> Bool fails E)
+    fails NotEnoughRoom | E uses nothing {
+  claim never allocates
+
+  needed = room_needed(items.size)
+  if room.size < needed { fail NotEnoughRoom { needed } }
+
+  size = items.size
+  stable.sort(edit items, edit room[..size], edit room[size..needed], before)
 }
