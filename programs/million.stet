@@ -1,4 +1,5 @@
-// Sorts a million keys of every shape, and a million logbook entries by every column.
+// Sorts a million keys of every shape, and a million logbook entries by every column, with each
+// sort.
 //
 // The limits are on comparisons and not on time, so that a busy machine can't fail them.
 import random
@@ -18,6 +19,13 @@ table max_passes(shape: Shape) -> F64 {
   :one_appended or :all_equal                       => 1.01
   :two_values or :eight_values or :mostly_one_value => 5.2
   :shuffled or :one_percent_astray or :organ_pipe or :sawtooth or :interleaved => 1.3 * F64(log2_size)
+}
+
+table max_stable_passes(shape: Shape) -> F64 {
+  :ascending or :ascending_with_ties or :all_equal                             => 1.0
+  :descending or :descending_with_ties or :one_appended                        => 2.0
+  :two_values or :eight_values or :mostly_one_value                            => 6.0
+  :shuffled or :one_percent_astray or :organ_pipe or :sawtooth or :interleaved => 1.4 * F64(log2_size)
 }
 
 fn main() {
@@ -48,6 +56,23 @@ fn main() {
 
   for chance in [0.001, 0.5, 1.0] { check_lies(chance) }
   check_logbook()
+  check_stable_sort()
+}
+
+fn check_stable_sort() {
+  for shape in Shape.all {
+    check_stable("{shape}", shape.keys(size), max_stable_passes(shape))
+  }
+
+  check_stable("3000000 shuffled", Shape.shuffled.keys(3 * size), 1.3 * F64(log2_size + 2))
+
+  // The lower limit shows that the attack worked, and so that the sort reached its merging.
+  for ties in [1, 16] {
+    hostile = adversary.hostile_to_stable(size, ties)
+    check_stable("hostile", hostile, 2.0 * F64(log2_size), least: 1.5 * F64(log2_size))
+  }
+
+  check_stable_logbook()
 }
 
 fn check_keys(name: Str, take keys: List<Int>, limit: F64, least: F64 = 0.0) {
@@ -58,9 +83,25 @@ fn check_keys(name: Str, take keys: List<Int>, limit: F64, least: F64 = 0.0) {
     a < b
   })
 
-  passes = F64(comparisons) / F64(keys.size)
-  Console.print("{name}: {passes.to_fixed(2)} comparisons for each key")
   if keys != expected { fail Wrong { what: "{name} keys came out wrong" } }
+  check_passes(name, F64(comparisons) / F64(keys.size), limit, least)
+}
+
+fn check_stable(name: Str, keys: [Int], limit: F64, least: F64 = 0.0) {
+  var items = List.filled_by(keys.size, at => (keys[at], at)), comparisons = 0
+  var room = List.filled(pdqsort.room_needed(keys.size), -1)
+  expected = items.sorted()
+  pdqsort.sort_stable(edit items, edit room, (a, b) => {
+    comparisons += 1
+    a.0 < b.0
+  })
+
+  if items != expected { fail Wrong { what: "stable, {name} keys came out wrong" } }
+  check_passes("stable, {name}", F64(comparisons) / F64(keys.size), limit, least)
+}
+
+fn check_passes(name: Str, passes: F64, limit: F64, least: F64) {
+  Console.print("{name}: {passes.to_fixed(2)} comparisons for each key")
   if passes > limit { fail Wrong { what: "{name} keys took too many comparisons" } }
   if passes < least { fail Wrong { what: "{name} keys were too easy" } }
 }
@@ -90,6 +131,19 @@ fn check_logbook() {
 
   // The last column was the flight's number, which restores the order that the logbook began in.
   if entries != flown { fail Wrong { what: "the logbook's entries changed" } }
+}
+
+// Each click starts from what the one before left, as Stet's own stable sort does beside it.
+fn check_stable_logbook() {
+  var entries = logbook.made_up(size), room = List.filled(pdqsort.room_needed(size), -1)
+  for column in reverse Column.all {
+    keys = entries.map(entry => shown_key(column.cell(entry)))
+    expected = keys.sorted_indexes((a, b) => a < b).map(at => entries[at])
+    columns.sort(edit entries, edit room, column, :up)
+    if entries != expected {
+      fail Wrong { what: "the logbook isn't stably in order by {column}" }
+    }
+  }
 }
 
 // The demo's own clicks use the stable sort.

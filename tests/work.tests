@@ -2,6 +2,7 @@
 import pdqsort
 import random
 import ./adversary
+import ./rooms { room_for }
 import ./shapes { Shape }
 
 // Sorted keys, and then one late one for every `rarity` of them. Those are spread over the first
@@ -23,10 +24,22 @@ fn values(size: Size, count: Size) -> List<Int> {
 
 fn hostile(size: Size) -> List<Int> { adversary.hostile_keys(size) }
 
+fn hostile_to_stable(size: Size) -> List<Int> { adversary.hostile_to_stable(size) }
+
 // Every `lie_every`th answer is "before", whatever the keys are. With 0, none is a lie.
 fn sort(take keys: List<Int>, lie_every: Size) -> Size {
   var calls = 0
   pdqsort.sort(edit keys, (a, b) => {
+    calls += 1
+    (lie_every > 0 and calls % lie_every == 0) or a < b
+  })
+
+  keys.size
+}
+
+fn sort_stable(take keys: List<Int>, lie_every: Size) -> Size {
+  var calls = 0, room = room_for(keys.size)
+  pdqsort.sort_stable(edit keys, edit room, (a, b) => {
     calls += 1
     (lie_every > 0 and calls % lie_every == 0) or a < b
   })

@@ -8,15 +8,23 @@
 enum { stack_size = 4 << 20, pattern = 0xa5, most_items = 1 << 20, bucket_threshold = 1 << 16 };
 
 // These are the limits that README.md gives.
-enum { short_limit = 8 << 10, long_limit = 112 << 10 };
+enum { short_limit = 8 << 10, long_limit = 112 << 10, stable_limit = 12 << 10 };
 
-typedef enum { by_key, as_entries, always_lying, often_lying, seldom_lying, ways } Way;
+typedef enum {
+  by_key, as_entries, always_lying, often_lying, seldom_lying,
+  stable, stable_often_lying, stable_seldom_lying, ways
+} Way;
 
 static _Alignas(4096) unsigned char stack[stack_size];
-static int64_t made[most_items], keys[most_items];
+static int64_t made[most_items], keys[most_items], room[2 * most_items];
 static sorts_Entry entries[most_items];
 
 typedef struct { Way way; size_t size; unsigned char *top; } Job;
+
+static void sort_stable(size_t size, int64_t lie_every) {
+  sorts_MutableIntSlice lent = {room, 2 * size};
+  if (!sorts_sort_stable((sorts_MutableEntrySlice){entries, size}, lent, lie_every)) abort();
+}
 
 static void *sort(void *argument) {
   Job *job = argument;
@@ -27,7 +35,10 @@ static void *sort(void *argument) {
     case as_entries: sorts_sort_entries((sorts_MutableEntrySlice){entries, job->size}); break;
     case always_lying: sorts_sort_with_lies(slice, 1); break;
     case often_lying: sorts_sort_with_lies(slice, 2); break;
-    default: sorts_sort_with_lies(slice, 1000);
+    case seldom_lying: sorts_sort_with_lies(slice, 1000); break;
+    case stable: sort_stable(job->size, 0); break;
+    case stable_often_lying: sort_stable(job->size, 2); break;
+    default: sort_stable(job->size, 1000);
   }
 
   return NULL;
@@ -54,12 +65,14 @@ int main(void) {
   const size_t sizes[] = {1000, bucket_threshold - 1, bucket_threshold, most_items};
   int failures = 0;
   for (size_t s = 0; s < sizeof sizes / sizeof *sizes; s++) {
-    size_t size = sizes[s], most = 0, limit = size < bucket_threshold ? short_limit : long_limit;
+    size_t size = sizes[s], most = 0, most_stable = 0;
+    size_t limit = size < bucket_threshold ? short_limit : long_limit;
     for (int kind = 0; sorts_fill((sorts_MutableIntSlice){made, size}, kind); kind++) {
       for (Way way = 0; way < ways; way++) {
         size_t taken = stack_taken(way, size);
-        if (taken > most) most = taken;
-        if (taken <= limit) continue;
+        size_t *record = way < stable ? &most : &most_stable;
+        if (taken > *record) *record = taken;
+        if (taken <= (way < stable ? limit : stable_limit)) continue;
 
         printf("FAILED: %zu keys, kind %d, way %d, took %zu bytes\n", size, kind, way, taken);
         failures++;
@@ -67,6 +80,7 @@ int main(void) {
     }
 
     printf("%zu items took at most %zu bytes of stack, of %zu allowed\n", size, most, limit);
+    printf("  and %zu in a stable sort, of %d allowed\n", most_stable, stable_limit);
 
     // A long sort's table of blocks alone is 64 KB, so this shows that the measurement works.
     if (size >= bucket_threshold && most < 64 << 10) failures++;

@@ -6,14 +6,17 @@ import /tests/shapes { Shape }
 // It's as large as a logbook's entry.
 pub data Entry { key: Int, rest: [Int; 10] }
 
-// Writes the nth kind of keys, and returns false if there's no such kind. The last is hostile.
+// Writes the nth kind of keys, and returns false if there's no such kind. The last two are
+// hostile, one to each sort.
 export fn fill(edit keys: [Int], nth: Int) -> Bool {
-  if not 0 <= nth <= Shape.all.size { return false }
+  if not 0 <= nth <= Shape.all.size + 1 { return false }
 
   made = if Shape.all.get(nth) is some(shape) {
     shape.keys(keys.size)
-  } else {
+  } else if nth == Shape.all.size {
     adversary.hostile_keys(keys.size)
+  } else {
+    adversary.hostile_to_stable(keys.size)
   }
 
   for at, key in made { keys[at] = key }
@@ -33,4 +36,17 @@ export fn sort_with_lies(edit keys: [Int], nth: Int) {
     calls += 1
     calls % nth == 0 or a < b
   })
+}
+
+// Every nth answer is a lie, as above, or none with 0. It returns false if the room is too small.
+export fn sort_stable(edit entries: [Entry], edit room: [Int], nth: Int) -> Bool {
+  var calls = 0
+  pdqsort.sort_stable(edit entries, edit room, (a, b) => {
+    calls += 1
+    (nth > 0 and calls % nth == 0) or a.key < b.key
+  }) catch _ {
+    return false
+  }
+
+  true
 }
