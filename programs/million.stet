@@ -67,7 +67,7 @@ fn check_stable_sort() {
   check_stable("3000000 shuffled", Shape.shuffled.keys(3 * size), 1.3 * F64(log2_size + 2))
 
   // The lower limit shows that the attack worked, and so that the sort reached its merging.
-  for ties in [1, 16] {
+  for ties in [1, 4] {
     hostile = adversary.hostile_to_stable(size, ties)
     check_stable("hostile", hostile, 2.0 * F64(log2_size), least: 1.5 * F64(log2_size))
   }

@@ -75,7 +75,8 @@ test "a few values take a few passes, however they're spread" {
 // Six rare values are wherever the first pivots come from, and the rest are two common ones.
 test "eight values take a few passes even if the pivots are as bad as can be" {
   count = 1 << 18
-  (hostile, common) = (adversary.hostile_to_stable(count, ties: 200), Shape.two_values.keys(count))
+  (hostile, common) =
+    (adversary.hostile_to_stable(count, ties: each(16, 21, 22, 23)), Shape.two_values.keys(count))
   keys = List.filled_by(count, i => if hostile[i] < 6 { hostile[i] } else { 6 + common[i] })
   expect cost_per_key(keys) <= 16.0
 }

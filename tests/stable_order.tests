@@ -127,7 +127,18 @@ test "a stable sort's items needn't be copyable, and may borrow" {
   expect airports == ["LOWI", "EGLL", "EDDF", "KSFO", "KSEA"]
 }
 
-// The proof of the order leaves out this kind of comparison.
+// The proof of the order leaves out these two kinds of comparison.
+test "a comparison that could fail sorts stably if it doesn't" {
+  keys = each(Shape.all).keys(700).map(key => key % 500 / 3)
+  var items = numbered(keys), room = room_for(keys.size)
+  pdqsort.sort_stable(edit items, edit room, (a, b) => {
+    if a.key == 1 << 50 { fail Canceled {} }
+    a.key < b.key
+  })
+
+  expect items == slow_stable_sorted(numbered(keys), by_key)
+}
+
 test "row numbers are sorted stably by floats that they look up" {
   speeds = each(Shape.all).keys(20_000).map(key => F64(key % 5000 / 3) / 4.0)
   var rows = List.filled_by(speeds.size, row => row), room = room_for(speeds.size)
