@@ -23,6 +23,32 @@ fn sort_longest_first(edit minutes: [Int]) {
   pdqsort.sort(edit minutes, (a, b) => if a < 0 { fail Negative {} } else { a > b })
 }
 
+fn sort_stably_by_minutes(edit flights: [Flight], edit room: [Int]) {
+  claim if succeeds {
+    flights.sorted((a, b) => a.minutes < b.minutes)
+      and keeps_ties(flights, old flights, (a, b) => a.minutes < b.minutes)
+  }
+
+  claim if fails { identical(flights, old flights) }
+  claim succeeds == (room.size >= pdqsort.room_needed(flights.size))
+  claim never panics except ["deep recursion"]
+  claim terminates
+  claim never allocates
+
+  pdqsort.sort_stable(edit flights, edit room, (a, b) => a.minutes < b.minutes)
+}
+
+fn sort_or_cancel(edit minutes: [Int], edit room: [Int]) {
+  claim is_permutation(minutes, old minutes)
+  claim if fails { minutes == old minutes }
+
+  pdqsort.sort_stable(edit minutes, edit room, (a, b) => if a < 0 {
+    fail Negative {}
+  } else {
+    a > b
+  })
+}
+
 fn main() {
   var flights = Env.args().map(route => Flight { route: route.utf8_lossy(), minutes: route.size })
   sort_by_minutes(edit flights)
@@ -31,4 +57,8 @@ fn main() {
   var minutes = flights.map(flight => flight.minutes)
   sort_longest_first(edit minutes)
   Console.print("{minutes}")
+
+  var room = List.filled(pdqsort.room_needed(flights.size), 0)
+  sort_stably_by_minutes(edit flights, edit room)
+  sort_or_cancel(edit minutes, edit room)
 }

@@ -1,1 +1,1 @@
-076880d511b46e573edc5d95769fde22a24842288f6a57b05ab6574e9dfa848d922f658ae57ebaf2f2396bf7808c7b22
+f2f06867084d758d059e786fcc0bdf97c27266837934149417d63f8a8155be418edcaa581a5bb8549320cb307b889179

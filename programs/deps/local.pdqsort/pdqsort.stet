@@ -28,7 +28,11 @@ pub fn sort<T: Any, E>(edit items: [T], before: fn(T, T) -> Bool fails E) fails 
 
 // How many Ints of room `sort_stable` needs for this many items, whatever their type. That's 16
 // bytes for each.
-pub fn room_needed(count: Size) -> Int uses nothing { 2 * count }
+pub fn room_needed(count: Size) -> Int uses nothing {
+  claim 0 <= 8 * result <= 16 * count
+
+  2 * count
+}
 
 // The room that `sort_stable` was lent had fewer Ints than it `needed`.
 pub data NotEnoughRoom { needed: Int }
@@ -48,6 +52,16 @@ NotEnoughRoom is Shown {
 // the items are left in some order, and all are still there. If it fails, no item has moved.
 pub fn sort_stable<T: Any, E>(edit items: [T], edit room: [Int], before: fn(T, T) -> Bool fails E)
     fails NotEnoughRoom | E uses nothing {
+  claim is_permutation(items, old items)
+  claim if succeeds and is_sound(before) {
+    items.sorted(before) and keeps_ties(items, old items, before)
+  }
+
+  claim if fails { identical(items, old items) }
+  claim (fails NotEnoughRoom) == (room.size < room_needed(items.size))
+  claim if fails NotEnoughRoom { needed } { needed == room_needed(items.size) }
+  claim never panics except ["deep recursion"]
+  claim terminates
   claim never allocates
 
   needed = room_needed(items.size)

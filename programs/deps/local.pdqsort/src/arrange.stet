@@ -1,5 +1,9 @@
 // Moves items into an order that has been worked out beforehand, with at most one swap for each.
 
+part proofs/arrange
+
+import ./positions { is_arrangement }
+
 // How many items ahead a sweep prefetches.
 const lookahead = 32
 
@@ -11,20 +15,45 @@ const sweeps = 3
 // `places` is overwritten.
 pub fn arrange<T: Any>(edit items: [T], order: [Int], edit places: [Int]) {
   require order.size == items.size, places.size == items.size
+  proved require is_arrangement(order)
+  claim is_permutation(items, old items)
+  claim every k in 0..items.size { identical(items[k], (old items)[order[k]]) }
+  claim never panics
+  claim terminates
 
   if every at in 0..order.size { order[at] == at } { return }
 
-  for place, from in order { places[from] = place }
+  for place, from in order {
+    invariant every k in 0..place { places[order[k]] == k }
+
+    places[from] = place
+  }
+
+  proof inverse_leads_to_order(items, order, places)
 
   for _ in 0..sweeps {
+    invariant is_permutation(items, old items), lead_to_order(items, places, old items, order)
+
     for at in 0..items.size {
+      invariant is_permutation(items, old items), lead_to_order(items, places, old items, order)
+
       prefetch_swap(items, places, at + lookahead)
       if places[at] != at { send_to_place(edit items, edit places, at) }
     }
   }
 
   for at in 0..items.size {
-    while places[at] != at { send_to_place(edit items, edit places, at) }
+    invariant is_permutation(items, old items), lead_to_order(items, places, old items, order)
+    invariant every k in 0..at { places[k] == k }
+
+    while places[at] != at {
+      invariant is_permutation(items, old items), lead_to_order(items, places, old items, order)
+      invariant every k in 0..at { places[k] == k }
+      decreases misplaced(places)
+
+      proof sending_places_one(places, at)
+      send_to_place(edit items, edit places, at)
+    }
   }
 }
 

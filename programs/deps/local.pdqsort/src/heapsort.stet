@@ -4,6 +4,9 @@ part proofs/heapsort
 
 import ./order { is_sound }
 
+// The top of a heap stays in the cache, so only parents from here down are worth a prefetch.
+const first_cold_parent = 1024
+
 pub fn sort<T: Any, E>(edit items: [T], before: fn(T, T) -> Bool fails E) fails E {
   claim is_permutation(items, old items)
   claim if succeeds and is_sound(before) { items.sorted(before) }
@@ -41,6 +44,11 @@ fn sift_down<T: Any, E>(edit heap: [T], root: Size, before: fn(T, T) -> Bool fai
   while 2 * parent + 1 < heap.size {
     invariant if is_sound(before) and is_heap(old heap, root + 1, before) {
       is_heap_but_for(heap, root, parent, before)
+    }
+
+    // The next step needs two of these grandchildren, and would otherwise wait for memory.
+    if parent >= first_cold_parent {
+      for k in 0..4 { heap.prefetch(4 * parent + 3 + k) }
     }
 
     var child = 2 * parent + 1

@@ -1,5 +1,8 @@
 // The stable sort's runs, which are lists of positions whose items are in order.
 
+import ./order { is_sound }
+import ./positions { are_ahead, are_below, are_earlier, is_ahead, is_rising, is_run }
+
 // How many positions ahead a pass prefetches.
 const lookahead = 32
 
@@ -20,13 +23,44 @@ pub fn find_long<T: Any, E>(
   before: fn(T, T) -> Bool fails E,
 ) -> Size? fails E {
   require 0 < order.size <= spare.size
+  proved require are_below(order, items.size)
+  claim if succeeds { is_permutation(order, old order) }
+  claim if succeeds and result is none { order == old order }
+  claim if succeeds and result is some(run) {
+    run <= order.size <= 2 * run
+      and order[run..] == (old order)[run..]
+      and is_permutation(order[..run], (old order)[..run])
+  }
+
+  claim if succeeds and is_sound(before) and is_rising(old order) and result is some(run) {
+    is_run(items, order[..run], before)
+  }
+
+  claim never panics
+  claim terminates
 
   size = order.size
   var start = 0, end = rising_size(items, order, before)
   if end == size { return size }
 
   loop {
+    invariant 0 <= start < end <= size, is_permutation(spare[size - start..size], order[..start])
+    invariant if is_sound(before) and is_rising(order) {
+      is_run(items, order[start..end], before)
+        and is_run(items, spare[size - start..size], before)
+        and every k in size - start..size { before(items[order[end - 1]], items[spare[k]]) }
+    }
+
+    decreases size - end
+
+    spec turned = spare[size - start..size]
     spare[size - end..size - start].copy_from(order[start..end])
+    prove spare[size - end..size] == order[start..end] + turned
+    prove is_permutation(spare[size - end..size], order[..end])
+    prove if is_sound(before) and is_rising(order) {
+      is_run(items, spare[size - end..size], before)
+    }
+
     if end == size { break }
 
     next_end = end + rising_size(items, order[end..], before)
@@ -42,7 +76,16 @@ pub fn find_long<T: Any, E>(
 // How many positions come before the first whose item falls.
 inline fn rising_size<T: Any, E>(items: [T], order: [Int], before: fn(T, T) -> Bool fails E) -> Size
     fails E {
+  require order.size > 0
+  proved require are_below(order, items.size)
+  claim if succeeds { 0 < result <= order.size }
+  claim if succeeds and is_sound(before) and is_rising(order) {
+    is_run(items, order[..result], before)
+  }
+
   for at in 1..order.size {
+    invariant if is_sound(before) and is_rising(order) { is_run(items, order[..at], before) }
+
     prefetch_ahead(items, order, at)
     if before(items[order[at]], items[order[at - 1]]) { return at }
   }
@@ -59,15 +102,44 @@ pub fn merge<T: Any, E>(
   before: fn(T, T) -> Bool fails E,
 ) fails E {
   require middle <= order.size, middle <= spare.size
+  proved require are_below(order, items.size)
+  spec firsts = (old order)[..middle]
+  spec seconds = (old order)[middle..]
+  spec is_ready = is_sound(before)
+    and is_run(items, firsts, before)
+    and is_run(items, seconds, before)
+    and are_earlier(firsts, seconds)
+  claim if succeeds { is_permutation(order, old order) }
+  claim if succeeds and is_ready { is_run(items, order, before) }
+  claim never panics
+  claim terminates
 
   spare[..middle].copy_from(order[..middle])
   var left = 0, right = middle
   while left < middle and right < order.size {
+    invariant 0 <= left <= middle <= right <= order.size
+    invariant order[right..] == (old order)[right..]
+    invariant is_permutation(
+      order[..left + right - middle],
+      firsts[..left] + seconds[..right - middle],
+    )
+    invariant if is_ready {
+      is_run(items, order[..left + right - middle], before)
+        and are_ahead(items, order[..left + right - middle], firsts[left..], before)
+        and are_ahead(items, order[..left + right - middle], seconds[right - middle..], before)
+    }
+
+    decreases middle + order.size - left - right
+
     prefetch_ahead(items, spare[..middle], left)
     prefetch_ahead(items, order, right)
     (first, second) = (spare[left], order[right])
     overtakes = before(items[second], items[first])
+    spec merged = order[..left + right - middle]
     order[left + right - middle] = if overtakes { second } else { first }
+    prove order[..left + right - middle + 1] == merged + [if overtakes { second } else { first }]
+    prove firsts[..left + 1] == firsts[..left] + [first]
+    prove seconds[..right - middle + 1] == seconds[..right - middle] + [second]
     left += 1 - Int(overtakes)
     right += Int(overtakes)
   }

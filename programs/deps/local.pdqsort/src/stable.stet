@@ -4,8 +4,13 @@
 // It's a quicksort whose splits keep each side's order, so that a key's ties stay together and are
 // finished in one pass. Merging takes over where that's quicker, or where the splits go badly.
 
+part proofs/stable
+
 import ./arrange { arrange }
-import ./pivot
+import ./order { is_sound }
+import ./positions {
+  are_ahead, are_below, are_earlier, is_ahead, is_arrangement, is_rising, is_run,
+}
 import ./runs
 
 // A range of up to this many positions goes to insertion sort.
@@ -22,10 +27,20 @@ pub fn sort<T: Any, E>(
   before: fn(T, T) -> Bool fails E,
 ) fails E {
   require order.size == items.size, spare.size == items.size
+  claim is_permutation(items, old items)
+  claim if fails { identical(items, old items) }
+  claim if succeeds and is_sound(before) {
+    items.sorted(before) and keeps_ties(items, old items, before)
+  }
+
+  claim never panics except ["deep recursion"]
+  claim terminates
 
   for at in 0..order.size { order[at] = at }
+  prove order == range_list(0, items.size)
   sort_positions(items, edit order, edit spare, order.size.bit_width(), before)
   arrange(edit items, order, edit spare)
+  proof if is_sound(before) { keeps_ties_by_indexes(items, old items, order, before) }
 }
 
 // Sorts rising positions by their items, and keeps those that tie rising. Each split costs a
@@ -38,6 +53,13 @@ fn sort_positions<T: Any, E>(
   before: fn(T, T) -> Bool fails E,
 ) fails E {
   require order.size <= spare.size
+  proved require are_below(order, items.size)
+  decreases chances + max(order.size - 1, 0).bit_width()
+  spec is_ready = is_sound(before) and is_rising(old order)
+  claim if succeeds { is_permutation(order, old order) }
+  claim if succeeds and is_ready { is_run(items, order, before) }
+  claim never panics except ["deep recursion"]
+  claim terminates
 
   size = order.size
   if size <= max_short { return insert_each(items, edit order, before) }
@@ -75,14 +97,52 @@ fn split<T: Any, E>(
   before: fn(T, T) -> Bool fails E,
 ) -> (Size, Size) fails E {
   require max_short < order.size <= spare.size
+  proved require are_below(order, items.size)
+  claim if succeeds {
+    result.0 <= result.1 <= order.size and is_permutation(order, old order)
+  }
 
-  chosen = items[order[pivot.choose(order, (a, b) => before(items[a], items[b]))]]
+  claim if succeeds and is_sound(before) and is_rising(old order) {
+    is_rising(order[..result.0])
+      and is_rising(order[result.1..])
+      and is_split(items, order, result.0, result.1, before)
+  }
+
+  claim never panics
+  claim terminates
+
+  chosen = items[choose_pivot(items, order, edit spare, before)]
   low = partition(items, edit order, edit spare, item => before(item, chosen))
   if low >= order.size / 8 { return (low, low) }
 
   // So few come before the pivot that its key is probably a common one.
   ties = partition(items, edit order[low..], edit spare, item => not before(chosen, item))
   (low, low + ties)
+}
+
+// Returns the position of the median of an evenly spread sample, of about log2 n items.
+fn choose_pivot<T: Any, E>(
+  items: [T],
+  order: [Int],
+  edit spare: [Int],
+  before: fn(T, T) -> Bool fails E,
+) -> Int fails E {
+  require max_short < order.size <= spare.size
+  proved require are_below(order, items.size)
+  claim if succeeds { 0 <= result < items.size }
+  claim never panics
+  claim terminates
+
+  count = order.size.bit_width() | 1
+  step = order.size / count
+  for k in 0..count {
+    invariant are_below(spare[..k], items.size)
+
+    spare[k] = order[k * step + step / 2]
+  }
+
+  insert_each(items, edit spare[..count], before)
+  spare[count / 2]
 }
 
 // Moves the positions whose items go left to the front, and returns how many they are. Each side
@@ -94,17 +154,48 @@ fn partition<T: Any, E>(
   goes_left: fn(T) -> Bool fails E,
 ) -> Size fails E {
   require order.size <= spare.size
+  proved require are_below(order, items.size)
+  claim if succeeds { result <= order.size and is_permutation(order, old order) }
+  claim if succeeds { are_below(order, items.size) }
+  claim if succeeds {
+    every k in 0..order.size { goes_left(items[order[k]]) == (k < result) }
+  }
+
+  claim if succeeds and is_rising(old order) {
+    is_rising(order[..result]) and is_rising(order[result..])
+  }
+
+  claim never panics
+  claim terminates
 
   var lefts = 0
   for at in 0..order.size {
+    invariant 0 <= lefts <= at, order[at..] == (old order)[at..]
+    invariant is_permutation(order[..lefts] + spare[..at - lefts], (old order)[..at])
+    invariant are_below(order, items.size), are_below(spare[..at - lefts], items.size)
+    invariant every k in 0..lefts { goes_left(items[order[k]]) }
+    invariant every k in 0..at - lefts { not goes_left(items[spare[k]]) }
+    invariant if is_rising(old order) {
+      is_rising(order[..lefts])
+        and are_earlier(order[..lefts], (old order)[at..])
+        and is_rising(spare[..at - lefts])
+        and are_earlier(spare[..at - lefts], (old order)[at..])
+    }
+
     runs.prefetch_ahead(items, order, at)
     position = order[at]
     is_left = goes_left(items[position])
+
+    spec kept = order[..lefts]
+    spec spared = spare[..at - lefts]
 
     // Writing it on both sides saves a branch. On the wrong one, it's later overwritten.
     order[lefts] = position
     spare[at - lefts] = position
     lefts += Int(is_left)
+    prove order[..lefts] == if is_left { kept + [position] } else { kept }
+    prove spare[..at + 1 - lefts] == if is_left { spared } else { spared + [position] }
+    prove (old order)[..at + 1] == (old order)[..at] + [position]
   }
 
   order[lefts..].copy_from(spare[..order.size - lefts])
@@ -112,9 +203,22 @@ fn partition<T: Any, E>(
 }
 
 fn insert_each<T: Any, E>(items: [T], edit order: [Int], before: fn(T, T) -> Bool fails E) fails E {
+  proved require are_below(order, items.size)
+  spec is_ready = is_sound(before) and is_rising(old order)
+  claim is_permutation(order, old order)
+  claim if succeeds and is_ready { is_run(items, order, before) }
+  claim never panics
+  claim terminates
+
   for next in 1..order.size {
+    invariant is_permutation(order, old order), are_below(order, items.size)
+    invariant if is_ready { is_inserting(items, order, next, next, before) }
+
     var at = next
     while at > 0 and before(items[order[at]], items[order[at - 1]]) {
+      invariant 0 <= at <= next, is_permutation(order, old order), are_below(order, items.size)
+      invariant if is_ready { is_inserting(items, order, next, at, before) }
+
       order.swap(at - 1, at)
       at -= 1
     }
