@@ -1,7 +1,7 @@
 // The stable sort's runs, which are lists of positions whose items are in order.
 
 import ./order { is_sound }
-import ./positions { are_ahead, are_below, are_earlier, is_ahead, is_rising, is_run }
+import ./positions { are_ahead, are_below, are_earlier, is_rising, is_run }
 
 // How many positions ahead a pass prefetches.
 const lookahead = 32
@@ -84,8 +84,6 @@ inline fn rising_size<T: Any, E>(items: [T], order: [Int], before: fn(T, T) -> B
   }
 
   for at in 1..order.size {
-    invariant if is_sound(before) and is_rising(order) { is_run(items, order[..at], before) }
-
     prefetch_ahead(items, order, at)
     if before(items[order[at]], items[order[at - 1]]) { return at }
   }
@@ -117,7 +115,6 @@ pub fn merge<T: Any, E>(
   spare[..middle].copy_from(order[..middle])
   var left = 0, right = middle
   while left < middle and right < order.size {
-    invariant 0 <= left <= middle <= right <= order.size
     invariant order[right..] == (old order)[right..]
     invariant is_permutation(
       order[..left + right - middle],

@@ -8,9 +8,7 @@ part proofs/stable
 
 import ./arrange { arrange }
 import ./order { is_sound }
-import ./positions {
-  are_ahead, are_below, are_earlier, is_ahead, is_arrangement, is_rising, is_run,
-}
+import ./positions { are_below, are_earlier, is_ahead, is_rising, is_run }
 import ./runs
 
 // A range of up to this many positions goes to insertion sort.
@@ -135,11 +133,7 @@ fn choose_pivot<T: Any, E>(
 
   count = order.size.bit_width() | 1
   step = order.size / count
-  for k in 0..count {
-    invariant are_below(spare[..k], items.size)
-
-    spare[k] = order[k * step + step / 2]
-  }
+  for k in 0..count { spare[k] = order[k * step + step / 2] }
 
   insert_each(items, edit spare[..count], before)
   spare[count / 2]
@@ -173,8 +167,12 @@ fn partition<T: Any, E>(
     invariant 0 <= lefts <= at, order[at..] == (old order)[at..]
     invariant is_permutation(order[..lefts] + spare[..at - lefts], (old order)[..at])
     invariant are_below(order, items.size), are_below(spare[..at - lefts], items.size)
+
+    // Those that go left gather at the front of `order`, and the others in `spare`.
     invariant every k in 0..lefts { goes_left(items[order[k]]) }
     invariant every k in 0..at - lefts { not goes_left(items[spare[k]]) }
+
+    // Each side keeps rising, as all of it came before the positions that are still to be read.
     invariant if is_rising(old order) {
       is_rising(order[..lefts])
         and are_earlier(order[..lefts], (old order)[at..])
@@ -216,7 +214,6 @@ fn insert_each<T: Any, E>(items: [T], edit order: [Int], before: fn(T, T) -> Boo
 
     var at = next
     while at > 0 and before(items[order[at]], items[order[at - 1]]) {
-      invariant 0 <= at <= next, is_permutation(order, old order), are_below(order, items.size)
       invariant if is_ready { is_inserting(items, order, next, at, before) }
 
       order.swap(at - 1, at)

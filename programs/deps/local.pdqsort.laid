@@ -1,1 +1,1 @@
-f2f06867084d758d059e786fcc0bdf97c27266837934149417d63f8a8155be418edcaa581a5bb8549320cb307b889179
+4707eb0aa03146ad4998051146d21a081f512b5f95c47e33430bd18aee710431e35bda4bdee42108c9aed07d7816207a

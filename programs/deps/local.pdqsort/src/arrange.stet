@@ -35,20 +35,16 @@ pub fn arrange<T: Any>(edit items: [T], order: [Int], edit places: [Int]) {
     invariant is_permutation(items, old items), lead_to_order(items, places, old items, order)
 
     for at in 0..items.size {
-      invariant is_permutation(items, old items), lead_to_order(items, places, old items, order)
-
       prefetch_swap(items, places, at + lookahead)
       if places[at] != at { send_to_place(edit items, edit places, at) }
     }
   }
 
   for at in 0..items.size {
-    invariant is_permutation(items, old items), lead_to_order(items, places, old items, order)
     invariant every k in 0..at { places[k] == k }
 
     while places[at] != at {
       invariant is_permutation(items, old items), lead_to_order(items, places, old items, order)
-      invariant every k in 0..at { places[k] == k }
       decreases misplaced(places)
 
       proof sending_places_one(places, at)

@@ -18,9 +18,6 @@ proof fn inverse_leads_to_order<T: Any>(items: [T], order: [Int], places: [Int])
   claim lead_to_order(items, places, items, order)
 
   pigeonhole_in_range(order, position => position, 0, order.size)
-  prove every k in 0..order.size {
-    order.has(k) and 0 <= places[k] < order.size and order[places[k]] == k
-  }
 }
 
 spec fn misplaced(places: [Int]) -> Int {
