@@ -49,8 +49,10 @@ fn Table.click<K: Ordered>(edit self, name: Str, flown: [Entry], key: fn(Entry) 
 
 fn time_hostile_keys(edit table: Table) {
   rows = List.filled_by(size, row => row)
-  for ties in [1, 16] {
-    first = keyed(adversary.hostile_to_stable(size, ties), ties)
+
+  // The stable sort's pivots come from a smaller sample, so an attack on it can use fewer ties.
+  for (stable_ties, ties) in [(1, 1), (4, 16)] {
+    first = keyed(adversary.hostile_to_stable(size, stable_ties), stable_ties)
     second = keyed(adversary.hostile_keys(size, ties), ties)
     name = if ties == 1 { "hostile" } else { "hostile, tied" }
     table.attack("{name} numbers", first, second, (_, a, b) => a.miles < b.miles)
