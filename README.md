@@ -1,12 +1,26 @@
 # pdqsort
 
 An in-place pattern-defeating quicksort, as a Stet package. It sorts any slice by your comparison,
-and stays quick on sorted, repetitive and hostile data. It was written for a flight simulator's
-logbook, where a click on a heading has to reorder a million entries.
+and stays quick on sorted, repetitive and hostile data. A second call, a stable sort, also keeps
+ties in the order they were in. It was written for a flight simulator's logbook, where a click on a
+heading has to reorder a million entries.
 
 ## Using it
 
 Add this folder to your project with `stet add PATH/TO/pdqsort local/pdqsort`.
+
+Choose `sort_stable` if ties should keep the order that earlier clicks gave them, or if a cancelled
+sort mustn't disturb the items. Choose `sort` if the order of ties doesn't matter, or you have no
+memory to lend. Without a tie-break, it's about twice as fast on a column in no order.
+
+| | `sort` | `sort_stable` |
+|-|-|-|
+| Items that tie | May change places | Stay in the order they were in |
+| If the comparison fails | The items are all there, in some order | No item has moved |
+| Room that you lend it | None | 16 bytes for each item |
+| Stack, for a million logbook entries | Up to about 95 KB | Up to about 8 KB |
+
+### `sort`
 
 ```stet
 import local/pdqsort
@@ -25,8 +39,8 @@ fn main() {
 }
 ```
 
-`sort(edit items, before)` is the whole interface. `before(a, b)` says whether `a` has to come
-before `b`, so compare with `<`, or with `>` for the largest first.
+In `sort(edit items, before)`, `before(a, b)` says whether `a` has to come before `b`, so compare
+with `<`, or with `>` for the largest first.
 
 - Items that tie may change places, but the same input always gives the same result. To break ties,
   compare tuples, as in `(a.minutes, a.number) < (b.minutes, b.number)`.
@@ -39,9 +53,48 @@ before `b`, so compare with `<`, or with `>` for the largest first.
 - If `before` fails, say to cancel a sort, `sort` fails with it. Every item is still there, in some
   order. Stet's own `sort_with` differs here, as it leaves the items as they were.
 
+### `sort_stable`
+
+```stet
+import local/pdqsort
+
+data Flight { aircraft: Text, year: Int }
+
+fn main() {
+  var flights = [
+    Flight { aircraft: "DC-3", year: 2007 },
+    Flight { aircraft: "A320", year: 2010 },
+    Flight { aircraft: "DC-3", year: 2019 },
+    Flight { aircraft: "A320", year: 2026 },
+  ]
+
+  // One room serves every click.
+  var room = List.filled(pdqsort.room_needed(flights.size), 0)
+
+  // Each type's flights stay in date order, so the years are 2010, 2026, 2007 and 2019.
+  pdqsort.sort_stable(edit flights, edit room, (a, b) => a.aircraft < b.aircraft)
+  for flight in flights { Console.print("{flight.aircraft} {flight.year}") }
+}
+```
+
+`sort_stable(edit items, edit room, before)` takes any slice and comparison that `sort` does. For
+the largest first, compare with `>`, since reversing the result would turn its ties around.
+
+- The room is a slice of at least `room_needed(items.size)` Ints, which is 16 bytes for each item,
+  however large the items are. More is fine, and what it holds makes no difference.
+- With too little room, it fails with `NotEnoughRoom { needed }` before it compares or moves
+  anything. `needed` counts Ints too. `catch pdqsort.NotEnoughRoom(short) { … }` catches just that
+  failure, and not your comparison's.
+- If `before` fails, `sort_stable` stops at once and fails with it, and every item is where it was.
+- If `before` is inconsistent, the order means nothing, but the same answers give the same order,
+  every item is still there, and the cost is still order n log n.
+- Nothing is allocated. It takes up to about 4 KB of stack for a thousand logbook entries, and 8 KB
+  for a million. Much larger items add about twice the size of one.
+
 ## The demo
 
-It makes up a million flights, and clicks the headings that you name, or else each in turn.
+It makes up a million flights, and clicks the headings that you name, or else each in turn. It uses
+`sort_stable`, so ties keep their order, even when a second click in a row puts the largest first.
 programs/demo/columns.stet is the part to copy.
 
     programs/stet.sh build demo/main.stet -o "$PWD/tmp/demo"
@@ -55,7 +108,7 @@ uses the package as it is now.
 
 ## How it works
 
-| When | It | In src/ |
+| When | `sort` | In src/ |
 |-|-|-|
 | A range has up to 16 items | Uses an insertion sort that doesn't branch on comparisons | insertion.stet |
 | A range looks sorted, either way | Finishes it in one pass, and takes out any strays: up to about 7% of it, or 1% if they're all at the front | presorted.stet |
@@ -68,9 +121,23 @@ uses the package as it is now.
 | A side gets under an eighth | Shuffles the items that the next pivots come from | pivot.stet |
 | That has happened log2 n times, counting a split into 2^k buckets as k | Falls back on heapsort | heapsort.stet |
 
+`sort_stable` sorts a list of the items' positions, in its room. It only moves the items after its
+last comparison, which is why a failure has nothing to undo.
+
+| When | `sort_stable` | In src/ |
+|-|-|-|
+| A range has up to 16 items | Uses an insertion sort | stable.stet |
+| At least its first half is in order, either way | Keeps that part or turns it around, but not its ties, then sorts the rest and merges it in | runs.stet |
+| It isn't | Splits it around a pivot, keeping each side's order | stable.stet |
+| Under an eighth comes before the pivot | Sets aside all the items with the pivot's key | stable.stet |
+| A range has been split about log2 n times, counting a lopsided split as two | Falls back on merging halves | stable.stet, runs.stet |
+| The positions are in order | Moves the items, with at most one swap for each | arrange.stet |
+
 ## Speed
 
 These are milliseconds for a million items, on one core of a 2 GHz Xeon. A logbook entry is 88 bytes.
+
+### `sort`
 
 In a sitting, each click sorts what the one before left. Row numbers are sorted by a comparison that
 looks each one up in the logbook.
@@ -103,46 +170,82 @@ Here each sort gets a fresh copy of its items, which makes the logbook's times l
 | Ints, descending with ties | 0.4 | 20 | 10 |
 | Ints, built to defeat pdqsort | 64 | 22 | 10 |
 
-Keys that are built to defeat this sort take much longer in a logbook: about 280 ms by a number,
-650 ms by text, and a second for row numbers that look up text.
-
 For bare numbers in no order, Stet's own sorts are as fast or faster. Each comparison that a program
-sorts by adds about 60 KB of code. To get the full tables on your machine:
+gives `sort` adds about 60 KB of code.
+
+### `sort_stable`
+
+Here too each sort gets a fresh copy. `sort` breaks ties by each entry's earlier position, which is
+stored in the entry, so both give the same order.
+
+| Logbook by | `sort_stable` | `sort`, with a tie-break |
+|-|-:|-:|
+| Date, already in order | 18 | 15 |
+| Date, in the opposite order | 35 | 100 |
+| Date, with 10 late entries at the end | 44 | 21 |
+| Date, after another column | 120 | 110 |
+| Aircraft, of six types | 69 | 56 |
+| Miles | 130 | 93 |
+| Route, which is text | 220 | 300 |
+
+### Hostile keys
+
+Each sort gets a logbook whose keys were built to defeat it. These are the slower of two attacks,
+one of which uses ties.
+
+| The keys are | `sort_stable` | `sort` |
+|-|-:|-:|
+| Numbers in the entries | 350 | 550 |
+| Text in the entries | 800 | 1,500 |
+| Numbers that row numbers look up | 1,000 | 930 |
+| Text that row numbers look up | 1,600 | 2,500 |
+
+So hostile numbers in the entries still take a fraction of a second. The others are only promised to
+cost order n log n.
+
+To get the full tables on your machine:
 
     programs/stet.sh build bench/sitting.stet -o "$PWD/tmp/sitting" && tmp/sitting
     programs/stet.sh build bench/main.stet -o "$PWD/tmp/bench" && tmp/bench
+    programs/stet.sh build bench/stable.stet -o "$PWD/tmp/stable" && tmp/stable
 
 ## What's checked
 
-`stet prove` proves these for a slice of any length. The claims are on `sort` in pdqsort.stet, and
-the lemmas are in src/order.stet and src/proofs/.
+`stet prove` proves these for a slice of any length, and a room that holds anything. The first three
+are for both sorts. The claims are in pdqsort.stet, and their terms and lemmas are in
+src/order.stet, src/positions.stet and src/proofs/.
 
 - **No item is lost, repeated or changed,** whatever the comparison answers, and even if it fails.
 - **With a sound comparison, no item ends up after one that it has to come before.** Sound means a
   strict weak order on all the values of the item's type, as `<` or `>` on a key is.
 - **A sort ends, and doesn't panic,** whatever the comparison answers. Its recursion is only order
   log n calls deep.
+- **With a sound comparison, `sort_stable` keeps items that tie in the order they were in.** With
+  the first two, that leaves only one possible result.
+- **A `sort_stable` that fails leaves every item where it was,** whether it was cancelled or refused.
+- **It's refused exactly when its room is smaller than `room_needed` says,** and the failure gives
+  that amount, which is at most 16 bytes for each item.
 
 Where the proofs stop:
 
-- The order isn't proved for a comparison that can fail, edits something or uses a port. Nor is it
-  for one that's only sound on your items, such as `<` on floats that have no NaN among them, or a
-  lookup of row numbers.
+- The order, of keys or of ties, isn't proved for a comparison that can fail, edits something or
+  uses a port. Nor is it for one that's only sound on your items, such as `<` on floats that have no
+  NaN among them, or a lookup of row numbers.
 - A comparison can still panic or hang by itself, and the stack can run out if too little is left.
 - They say nothing of how long a sort takes.
 - They're done once, with Int standing for the item's type, and take the claims of std and `random`
-  as given. Your build doesn't repeat them. It makes only a brief search, so `stet add` tells of 47
-  unproved guards and 1 loop that may not end. Those guards stay in your program, but the third
-  proof shows that none of them can fail, and that the loop ends.
+  as given. Your build doesn't repeat them. It makes only a brief search, so `stet add` tells of 62
+  unproved guards and 2 loops that may not end. Those guards stay in your program, but the third
+  proof shows that none of them can fail, and that the loops end.
 - A claim of your own can rest on these, as in programs/claims.stet. Your `stet prove` then repeats
   them for your item's type, which takes a minute or two. slow/claims.sh checks that it can.
 - A program that says `must not panic` can't use this package, as Stet doesn't accept these proofs
   for its guards and its recursion there. `must only panic explicitly` is fine.
 
-The compiler checks that the sort allocates nothing, and that it uses no clock, outside randomness
+The compiler checks that both sorts allocate nothing, and that they use no clock, outside randomness
 or other port.
 
-These are tested:
+These are tested for `sort`:
 
 - **The keys come out as a slow sort gives them,** for every list of up to five keys, generated
   lists, and 14 patterns of up to 1,200 keys. Longer lists, which are split into buckets, are
@@ -162,5 +265,22 @@ These are tested:
   of 8 and 88 bytes.
 - **The same input gives the same result,** by way of the same comparisons.
 - **A sort allocates nothing.**
+
+And these for `sort_stable`:
+
+- **It gives exactly what a slow stable sort does,** in both directions, for every list of up to
+  five keys, generated lists, and 14 patterns of up to 600 keys. So does a comparison that could
+  fail. Row numbers that look up floats, and lists of up to three million keys, are compared with
+  Stet's own sort.
+- **With too little room, the comparison is never called.**
+- **A comparison's failure reaches the caller, and no call follows it.**
+- **An inconsistent comparison gives the same order in any room,** and loses no item.
+- **The comparisons are few.** Keys in order take one pass, and in the opposite order at most two,
+  with any ties. A few late entries add one more. Eight different values take at most six, or 16 if
+  they're placed to spoil the pivots. Keys from the adversary stay under 2 n log2 n, and
+  inconsistent comparisons under 5 n log2 n. Again, another attack might cost more.
+- **All of the work is limited** (test/work.sh), in the same way as for `sort`.
+- **The stack** (test/stack.sh) stays under 12 KB for up to a million items of 88 bytes.
+- **It allocates nothing.**
 
 The times above are measured by hand, and no test depends on the clock.
