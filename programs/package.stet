@@ -1,3 +1,3 @@
 stet 55
 
-package local/pdqsort sha384:4707eb0aa03146ad4998051146d21a081f512b5f95c47e33430bd18aee710431e35bda4bdee42108c9aed07d7816207a
+package local/pdqsort sha384:383306c5008a1abbcd8fbb0f4bef1e0d73832636ed2026c5cf41fd3cb3e7dc226c8f9794f7ba8daa39c4672a2000475e

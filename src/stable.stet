@@ -1,5 +1,5 @@
 // The stable sort. It sorts a list of the items' positions, and only moves the items once the last
-// comparison has been made, so a failure leaves them where they were.
+// comparison and report have been made, so a failure leaves them where they were.
 //
 // It's a quicksort whose splits keep each side's order, so that a key's ties stay together and are
 // finished in one pass. Merging takes over where that's quicker, or where the splits go badly.
@@ -23,6 +23,7 @@ pub fn sort<T: Any, E>(
   edit order: [Int],
   edit spare: [Int],
   before: fn(T, T) -> Bool fails E,
+  on_move: fn(Int, Int) fails E,
 ) fails E {
   require order.size == items.size, spare.size == items.size
   claim is_permutation(items, old items)
@@ -37,6 +38,12 @@ pub fn sort<T: Any, E>(
   for at in 0..order.size { order[at] = at }
   prove order == range_list(0, items.size)
   sort_positions(items, edit order, edit spare, order.size.bit_width(), before)
+
+  // The listener can't see the items, so it's told first, and its failure has nothing to undo.
+  for to, from in order {
+    if from != to { on_move(from, to) }
+  }
+
   arrange(edit items, order, edit spare)
   proof if is_sound(before) { keeps_ties_by_indexes(items, old items, order, before) }
 }

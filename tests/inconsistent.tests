@@ -3,8 +3,8 @@
 import pdqsort
 import random
 import ./adversary
-import ./model { Item, has_same_items, numbered }
-import ./rooms { room_for }
+import ./model { Item, has_same_items, moves_of, numbered, replayed }
+import ./rooms { drawn_room_for, room_for }
 import ./shapes { Shape }
 
 type Mistake = always_true | coin_toss | rare_lie | or_equal | circular
@@ -141,6 +141,51 @@ test "no mistake makes the stable sort take over 5 n log2 n comparisons" {
   (items, calls) = stably_mistaken(keys, each(Mistake.all), seed: 1, room: room_for(keys.size))
   expect has_same_items(items, keys)
   expect calls <= 5 * keys.size * 16
+}
+
+// A sort with a listener has to report each move, and otherwise match one that has none.
+fn expect_exact_reports(keys: [Int], seed: Int, answer: fn(Int, Int, edit random.Rng) -> Bool) {
+  var unheard = numbered(keys), room = room_for(keys.size)
+  var rng = random.new(seed), asked_unheard = List<(Int, Int)>()
+  pdqsort.sort_stable(edit unheard, edit room, (a, b) => {
+    asked_unheard.push((a.id, b.id))
+    answer(a.key, b.key, edit rng)
+  })
+
+  var items = numbered(keys), asked = List<(Int, Int)>(), reports = List<(Int, Int)>()
+  (room, rng) = (drawn_room_for(keys.size, seed), random.new(seed))
+  pdqsort.sort_stable(
+    edit items,
+    edit room,
+    (a, b) => {
+      asked.push((a.id, b.id))
+      answer(a.key, b.key, edit rng)
+    },
+    (from, to) => reports.push((from, to)),
+  )
+
+  expect reports == moves_of(items)
+  expect replayed(numbered(keys), reports) == items
+  expect items == unheard and asked == asked_unheard
+}
+
+test "no mistake makes a report wrong, or lets a listener change the sort" (
+  mistake: Mistake,
+  shape: Shape,
+  size: SmallSize,
+  seed: u32,
+) {
+  expect_exact_reports(shape.keys(size, seed), seed, (a, b, edit rng) => {
+    mistake.answer(a, b, edit rng)
+  })
+}
+
+test "the reports alone rebuild a long logbook, with a sound comparison or a mistaken one" {
+  keys = Shape.shuffled.keys(100_000).map(key => key % 6)
+  expect_exact_reports(keys, 1, (a, b, edit _) => a < b)
+  for mistake in Mistake.all {
+    expect_exact_reports(keys, 1, (a, b, edit rng) => mistake.answer(a, b, edit rng))
+  }
 }
 
 // Has the comparison fail at the first call, at the last, and at this many between.

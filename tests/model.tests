@@ -37,6 +37,18 @@ pub fn is_sorted_from(items: [Item], keys: [Int]) -> Bool {
   has_same_items(items, keys) and items.map(item => item.key) == slow_sorted(keys)
 }
 
+// What a listener should have heard, once numbered items are in this order. Each is (from, to).
+pub fn moves_of(items: [Item]) -> List<(Int, Int)> {
+  List.filled_by(items.size, row => (items[row].id, row)).filter(((from, to)) => from != to)
+}
+
+// A copy of the old items that's rearranged by the reports alone.
+pub fn replayed(items: [Item], reports: [(Int, Int)]) -> List<Item> {
+  var moved = items.list()
+  for (from, to) in reports { moved[to] = items[from] }
+  moved
+}
+
 expect slow_sorted([3, -1, 3, 0]) == [-1, 0, 3, 3]
 expect slow_stable_sorted(numbered([3, -1, 3, -1]), by_key).map(item => item.id) == [1, 3, 0, 2]
 expect is_sorted_from([Item { key: 4, id: 1 }, Item { key: 5, id: 0 }], [5, 4])

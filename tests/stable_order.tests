@@ -1,6 +1,7 @@
 // With a sound comparison, the stable sort gives exactly what the slow one does.
 import pdqsort
 import random
+import ./flights { Flight, six_flights }
 import ./model { by_key, numbered, slow_stable_sorted }
 import ./rooms { room_for }
 import ./shapes { Shape }
@@ -62,14 +63,6 @@ test "tied keys that fall are turned around, and their ties aren't" {
   var items = numbered([3, 3, 2, 2, 1, 1]), room = room_for(6)
   pdqsort.sort_stable(edit items, edit room, by_key)
   expect items.map(item => item.id + 1) == [5, 6, 3, 4, 1, 2]
-}
-
-data Flight { number: Int, aircraft: Text, minutes: Int }
-
-fn six_flights() -> List<Flight> {
-  aircraft: List<Text> = ["DC-3", "A320", "DC-3", "C172", "A320", "DC-3"]
-  minutes = [90, 60, 30, 60, 45, 30]
-  List.filled_by(6, i => Flight { number: i + 1, aircraft: aircraft[i], minutes: minutes[i] })
 }
 
 fn numbers(flights: [Flight]) -> List<Int> { flights.map(flight => flight.number) }

@@ -50,8 +50,16 @@ NotEnoughRoom is Shown {
 //
 // It takes order n log n steps at worst, whatever `before` answers. If `before` is inconsistent,
 // the items are left in some order, and all are still there. If it fails, no item has moved.
-pub fn sort_stable<T: Any, E>(edit items: [T], edit room: [Int], before: fn(T, T) -> Bool fails E)
-    fails NotEnoughRoom | E uses nothing {
+//
+// After the last comparison, `on_move(from, to)` is told the old and new row of each item whose row
+// changes, in rising order of the new rows. If it fails, it's told no more, and no item has moved,
+// not even those that it was told of. So only act on its reports once the sort has succeeded.
+pub fn sort_stable<T: Any, E>(
+  edit items: [T],
+  edit room: [Int],
+  before: fn(T, T) -> Bool fails E,
+  on_move: fn(Int, Int) fails E = ignore_move,
+) fails NotEnoughRoom | E uses nothing {
   claim is_permutation(items, old items)
   claim if succeeds and is_sound(before) {
     items.sorted(before) and keeps_ties(items, old items, before)
@@ -68,5 +76,8 @@ pub fn sort_stable<T: Any, E>(edit items: [T], edit room: [Int], before: fn(T, T
   if room.size < needed { fail NotEnoughRoom { needed } }
 
   size = items.size
-  stable.sort(edit items, edit room[..size], edit room[size..needed], before)
+  stable.sort(edit items, edit room[..size], edit room[size..needed], before, on_move)
 }
+
+// The listener of a `sort_stable` that was given none.
+pub fn ignore_move(_from: Int, _to: Int) uses nothing {}

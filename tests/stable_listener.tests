@@ -1,0 +1,177 @@
+// What the stable sort tells its listener. inconsistent.tests has the mistaken comparisons.
+import pdqsort { NotEnoughRoom }
+import sim
+import ./flights { Flight, six_flights }
+import ./model { by_key, moves_of, numbered, slow_stable_sorted }
+import ./rooms { drawn_room_for, room_for }
+import ./shapes { Shape }
+
+// Sorts the items, and returns each report as (from, to).
+fn reports_of<T: Any>(edit items: [T], before: fn(T, T) -> Bool) -> List<(Int, Int)> {
+  var room = drawn_room_for(items.size), reports = List<(Int, Int)>()
+  pdqsort.sort_stable(edit items, edit room, before, (from, to) => reports.push((from, to)))
+  reports
+}
+
+fn by_aircraft(a: Flight, b: Flight) -> Bool { a.aircraft < b.aircraft }
+
+test "each flight that changes row is reported, in the order of the new rows" {
+  var flights = six_flights()
+  expect reports_of(edit flights, by_aircraft) == [(1, 0), (4, 1), (3, 2), (0, 3), (2, 4)]
+  expect reports_of(edit flights, (a, b) => a.aircraft > b.aircraft)
+    == [(3, 0), (4, 1), (5, 2), (2, 3), (0, 4), (1, 5)]
+}
+
+// Sorts the flights, and returns the row that the highlighted one is now in.
+fn click(edit flights: [Flight], highlighted: Int, before: fn(Flight, Flight) -> Bool) -> Int {
+  var room = room_for(flights.size), row = highlighted
+  pdqsort.sort_stable(edit flights, edit room, before, on_move: (from, to) => {
+    if from == highlighted { row = to }
+  })
+
+  row
+}
+
+test "a highlight follows its flight through two clicks" {
+  var flights = six_flights()
+  expect click(edit flights, 0, by_aircraft) == 3
+  expect click(edit flights, 3, (a, b) => a.minutes < b.minutes) == 5
+  expect flights[5] == six_flights()[0]
+}
+
+test "entries that look alike are told apart" {
+  var keys = [7, 7, 7, 1]
+  expect reports_of(edit keys, (a, b) => a < b) == [(3, 0), (0, 1), (1, 2), (2, 3)]
+}
+
+fn reports_the_slow_sorts_moves(keys: [Int]) -> Bool {
+  var items = numbered(keys)
+  expected = slow_stable_sorted(items, by_key)
+  reports_of(edit items, by_key) == moves_of(expected) and items == expected
+}
+
+test "any keys' reports are the slow sort's moves" (keys: List<Int>) {
+  expect reports_the_slow_sorts_moves(keys)
+}
+
+test "every shape's reports are the slow sort's moves" {
+  expect reports_the_slow_sorts_moves(each(Shape.all).keys(each(2, 16, 17, 600)))
+}
+
+test "nothing is reported if nothing moves" {
+  (shape, size) = each((Shape.shuffled, 0), (:shuffled, 1), (:all_equal, 1000))
+  var items = numbered(shape.keys(size))
+  expect reports_of(edit items, by_key).is_empty()
+}
+
+test "nothing is reported for a million entries that are in order" {
+  var items = numbered(Shape.ascending.keys(1_000_000))
+  expect reports_of(edit items, by_key).is_empty()
+}
+
+test "a late entry among a million is reported with just those that it passes" {
+  var keys = List.filled_by(999_999, row => 2 * row) + [1_999_979]
+  expect reports_of(edit keys, (a, b) => a < b)
+    == [(999_999, 999_990)] + List.filled_by(9, i => (999_990 + i, 999_991 + i))
+}
+
+data Canceled {}
+
+test "nothing is reported if the comparison fails, even at its last call" {
+  var sorted = six_flights(), room = room_for(6), needed = 0
+  pdqsort.sort_stable(edit sorted, edit room, (a, b) => {
+    needed += 1
+    by_aircraft(a, b)
+  })
+
+  for failing in 1..=needed {
+    var flights = six_flights(), calls = 0, reports = 0
+    expect pdqsort.sort_stable(
+      edit flights,
+      edit room,
+      (a, b) => {
+        calls += 1
+        if calls == failing { fail Canceled {} }
+        by_aircraft(a, b)
+      },
+      (_, _) => { reports += 1 },
+    ) fails Canceled {}
+
+    expect reports == 0 and flights == six_flights()
+  }
+}
+
+test "nothing is reported if the room is too small" {
+  needed = pdqsort.room_needed(6)
+  var flights = six_flights(), room = List.filled(needed - 1, 0), reports = 0
+  expect pdqsort.sort_stable(edit flights, edit room, by_aircraft, (_, _) => {
+    reports += 1
+  }) fails NotEnoughRoom { needed }
+
+  expect reports == 0 and flights == six_flights()
+}
+
+data NotSaved { row: Int }
+
+test "a listener's failure ends the reports, and leaves every entry where it was" {
+  keys = each(Shape.all).keys(100)
+  moves = moves_of(slow_stable_sorted(numbered(keys), by_key))
+  for nth, (_, failing) in moves {
+    var items = numbered(keys), room = room_for(100), reports = List<(Int, Int)>()
+    expect pdqsort.sort_stable(edit items, edit room, by_key, (from, to) => {
+      reports.push((from, to))
+      if to == failing { fail NotSaved { row: to } }
+    }) fails NotSaved { row: failing }
+
+    expect reports == moves[..nth + 1] and items == numbered(keys)
+  }
+}
+
+fn outcome(room_size: Size, is_canceled: Bool) -> Text {
+  var keys = [2, 1], room = List.filled(room_size, 0)
+  pdqsort.sort_stable(
+    edit keys,
+    edit room,
+    (a, b) => if is_canceled { fail Canceled {} } else { a < b },
+    (_, row) => fail NotSaved { row },
+  ) catch problem {
+    return match problem {
+      NotEnoughRoom(_) => "refused"
+      Canceled(_) => "canceled"
+      NotSaved(_) => "not saved"
+    }
+  }
+
+  "sorted"
+}
+
+test "a caller can tell its listener's failure from the other two" {
+  expect outcome(3, is_canceled: true) == "refused"
+  expect outcome(4, is_canceled: true) == "canceled"
+  expect outcome(4, is_canceled: false) == "not saved"
+}
+
+port Bookmarks {
+  move(from: Int, to: Int)
+}
+
+test "a listener may use its caller's ports" {
+  var keys = [1, 3, 2], room = room_for(3)
+  pdqsort.sort_stable(edit keys, edit room, (a, b) => a < b, Bookmarks.move)
+  expect Bookmarks.move.calls.map(call => (call.args.from, call.args.to)) == [(2, 1), (1, 2)]
+}
+
+test "a stable sort with a listener allocates nothing" {
+  var names = each(Shape.all).keys(1000).map(key => (key, "flight {key}")), room = room_for(1000)
+  var new_rows = List.filled_by(1000, row => row)
+  allocated = sim.bytes_allocated(() => {
+    pdqsort.sort_stable(
+      edit names,
+      edit room,
+      (a, b) => a.0 < b.0,
+      (from, to) => { new_rows[from] = to },
+    )
+  })
+
+  expect allocated == 0
+}
