@@ -73,6 +73,7 @@ fn check_stable_sort() {
   }
 
   check_stable_logbook()
+  check_reports()
 }
 
 fn check_keys(name: Str, take keys: List<Int>, limit: F64, least: F64 = 0.0) {
@@ -144,6 +145,43 @@ fn check_stable_logbook() {
       fail Wrong { what: "the logbook isn't stably in order by {column}" }
     }
   }
+}
+
+// Follows the flight that began in row 0 through four clicks, by their reports alone.
+fn check_reports() {
+  var entries = logbook.made_up(size), room = List.filled(pdqsort.room_needed(size), -1)
+  aircraft = follow(edit entries, edit room, 0, (a, b) => Int(a.aircraft) < Int(b.aircraft))
+  miles = follow(edit entries, edit room, aircraft.row, (a, b) => a.miles < b.miles)
+  most_miles = follow(edit entries, edit room, miles.row, (a, b) => a.miles > b.miles)
+  number = follow(edit entries, edit room, most_miles.row, (a, b) => a.number < b.number)
+
+  clicks = [aircraft, miles, most_miles, number]
+  Console.print("followed: {clicks}")
+  if clicks.map(click => click.reports) != [999_999, 999_999, 1_000_000, 1_000_000] {
+    fail Wrong { what: "a click made the wrong number of reports" }
+  }
+
+  if clicks.map(click => click.row) != [501_121, 419_837, 580_193, 0] {
+    fail Wrong { what: "the highlight went to the wrong row" }
+  }
+}
+
+data Followed { row: Int, reports: Int }
+
+fn follow(
+  edit entries: [Entry],
+  edit room: [Int],
+  highlighted: Int,
+  before: fn(Entry, Entry) -> Bool,
+) -> Followed {
+  var followed = Followed { row: highlighted, reports: 0 }
+  pdqsort.sort_stable(edit entries, edit room, before, (from, to) => {
+    followed.reports += 1
+    if from == highlighted { followed.row = to }
+  })
+
+  if entries[followed.row].number != 1 { fail Wrong { what: "the highlight left its flight" } }
+  followed
 }
 
 // The demo's own clicks use the stable sort.

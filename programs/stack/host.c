@@ -12,7 +12,7 @@ enum { short_limit = 8 << 10, long_limit = 112 << 10, stable_limit = 12 << 10 };
 
 typedef enum {
   by_key, as_entries, always_lying, often_lying, seldom_lying,
-  stable, stable_often_lying, stable_seldom_lying, ways
+  stable, stable_often_lying, stable_seldom_lying, stable_listening, ways
 } Way;
 
 static _Alignas(4096) unsigned char stack[stack_size];
@@ -24,6 +24,11 @@ typedef struct { Way way; size_t size; unsigned char *top; } Job;
 static void sort_stable(size_t size, int64_t lie_every) {
   sorts_MutableIntSlice lent = {room, 2 * size};
   if (!sorts_sort_stable((sorts_MutableEntrySlice){entries, size}, lent, lie_every)) abort();
+}
+
+static void sort_listening(size_t size) {
+  sorts_MutableIntSlice lent = {room, 2 * size};
+  if (sorts_sort_listening((sorts_MutableEntrySlice){entries, size}, lent) < 0) abort();
 }
 
 static void *sort(void *argument) {
@@ -38,6 +43,7 @@ static void *sort(void *argument) {
     case seldom_lying: sorts_sort_with_lies(slice, 1000); break;
     case stable: sort_stable(job->size, 0); break;
     case stable_often_lying: sort_stable(job->size, 2); break;
+    case stable_listening: sort_listening(job->size); break;
     default: sort_stable(job->size, 1000);
   }
 

@@ -50,3 +50,18 @@ export fn sort_stable(edit entries: [Entry], edit room: [Int], nth: Int) -> Bool
 
   true
 }
+
+// Returns how many entries its listener was told of, or -1 if the room is too small.
+export fn sort_listening(edit entries: [Entry], edit room: [Int]) -> Int {
+  var reports = 0
+  pdqsort.sort_stable(
+    edit entries,
+    edit room,
+    (a, b) => a.key < b.key,
+    (_, _) => { reports += 1 },
+  ) catch _ {
+    return -1
+  }
+
+  reports
+}
