@@ -6,6 +6,7 @@ pub module
 
 import ./src/order { is_sound }
 import ./src/quicksort
+import ./src/reports { report }
 import ./src/stable
 
 // Sorts the items in place. `before(a, b)` returns true if `a` has to come before `b`, so compare
@@ -71,6 +72,34 @@ pub fn sort_stable<T: Any, E>(
   claim never panics except ["deep recursion"]
   claim terminates
   claim never allocates
+
+  // Each call of `report` is one of `on_move`. It's of a change of row, and of an item that hasn't
+  // been reported yet, and the new rows rise.
+  claim before report(from, to, _) {
+    0 <= from < (old items).size and 0 <= to < (old items).size and from != to
+  } except [before, on_move]
+
+  claim before report(from, to, _) {
+    report(from) never called and every report(_, earlier, _) returned _ { earlier < to }
+  } except [before, on_move]
+
+  // Each report is true, and a row that no report leads to still has its item, which wasn't
+  // reported elsewhere either.
+  claim if succeeds {
+    every report(from, to, _) returned _ { identical(items[to], (old items)[from]) }
+  } except [before, on_move]
+
+  claim if succeeds {
+    every row in 0..items.size {
+      (report(to: row) called or identical(items[row], (old items)[row]))
+        and (report(to: row) called) == (report(from: row) called)
+    }
+  } except [before, on_move]
+
+  // The listener's failure is its last call, and fails the sort. With any other, it has no call.
+  claim before report(_, _, _) { report never failed } except [before, on_move]
+  claim if succeeds { report never failed } except [before, on_move]
+  claim if fails { report failed or report never called } except [before, on_move]
 
   needed = room_needed(items.size)
   if room.size < needed { fail NotEnoughRoom { needed } }

@@ -49,6 +49,20 @@ fn sort_or_cancel(edit minutes: [Int], edit room: [Int]) {
   })
 }
 
+// A listener that keeps notes doesn't stand in the way of a claim about the order.
+fn sort_and_follow(edit minutes: [Int], edit room: [Int], highlighted: Int) -> Int {
+  claim if succeeds { minutes.sorted((a, b) => a < b) }
+  claim if fails { minutes == old minutes }
+  claim never allocates
+
+  var row = highlighted
+  pdqsort.sort_stable(edit minutes, edit room, (a, b) => a < b, (from, to) => {
+    if from == highlighted { row = to }
+  })
+
+  row
+}
+
 fn main() {
   var flights = Env.args().map(route => Flight { route: route.utf8_lossy(), minutes: route.size })
   sort_by_minutes(edit flights)
@@ -61,4 +75,5 @@ fn main() {
   var room = List.filled(pdqsort.room_needed(flights.size), 0)
   sort_stably_by_minutes(edit flights, edit room)
   sort_or_cancel(edit minutes, edit room)
+  Console.print("{sort_and_follow(edit minutes, edit room, 0)}")
 }

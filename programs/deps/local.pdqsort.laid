@@ -1,1 +1,1 @@
-383306c5008a1abbcd8fbb0f4bef1e0d73832636ed2026c5cf41fd3cb3e7dc226c8f9794f7ba8daa39c4672a2000475e
+7ac6c63dbe39e12929cd4969871edf81d7a9d5fc0f4fbfa64f7f377f50d9d737227e398950855d31816d3513a5cac07b

@@ -9,6 +9,7 @@ part proofs/stable
 import ./arrange { arrange }
 import ./order { is_sound }
 import ./positions { are_below, are_earlier, is_ahead, is_rising, is_run }
+import ./reports
 import ./runs
 
 // A range of up to this many positions goes to insertion sort.
@@ -40,10 +41,7 @@ pub fn sort<T: Any, E>(
   sort_positions(items, edit order, edit spare, order.size.bit_width(), before)
 
   // The listener can't see the items, so it's told first, and its failure has nothing to undo.
-  for to, from in order {
-    if from != to { on_move(from, to) }
-  }
-
+  reports.report_moves(order, on_move)
   arrange(edit items, order, edit spare)
   proof if is_sound(before) { keeps_ties_by_indexes(items, old items, order, before) }
 }
