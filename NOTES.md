@@ -24,10 +24,10 @@ These are for both `sort` and `sort_stable`, unless they name one.
    are numbers. Hostile keys that are text, or that the caller looks up elsewhere, need only cost
    order n log n.
 7. The same input always gives the same result, whatever the room held and however large it is.
-8. A `sort_stable` that's cancelled or refused leaves every entry where it was. It stops at the first
-   failure of its comparison or its listener, and fails with that. With too little room, it's refused
-   before it compares anything, even if the entries are in order, and its failure says how much was
-   needed.
+8. A `sort_stable` that's cancelled or refused leaves every entry where it was. It stops at the
+   first failure of its comparison or its listener, and fails with that. With too little room, it's
+   refused before it compares anything, even if the entries are in order, and its failure says how
+   much was needed.
 9. When a `sort_stable` succeeds, its listener's reports say exactly where every entry went, even if
    the comparison is inconsistent. Each entry whose row changed is reported once, with its old row
    and its new one, in rising order of the new rows. No other entry is. Nothing is reported if the

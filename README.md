@@ -10,13 +10,15 @@ heading has to reorder a million entries.
 Add this folder to your project with `stet add PATH/TO/pdqsort local/pdqsort`.
 
 Choose `sort_stable` if ties should keep the order that earlier clicks gave them, or if a cancelled
-sort mustn't disturb the items. Choose `sort` if the order of ties doesn't matter, or you have no
-memory to lend. Without a tie-break, it's about twice as fast on a column in no order.
+sort mustn't disturb the items, or if you need to know where they went. Choose `sort` if the order
+of ties doesn't matter, or you have no memory to lend. Without a tie-break, it's about twice as fast
+on a column in no order.
 
 | | `sort` | `sort_stable` |
 |-|-|-|
 | Items that tie | May change places | Stay in the order they were in |
 | If the comparison fails | The items are all there, in some order | No item has moved |
+| Tells a listener where items went | No | If you give it one |
 | Room that you lend it | None | 16 bytes for each item |
 | Stack, for a million logbook entries | Up to about 95 KB | Up to about 8 KB |
 
@@ -91,6 +93,67 @@ the largest first, compare with `>`, since reversing the result would turn its t
 - Nothing is allocated. It takes up to about 4 KB of stack for a thousand logbook entries, and 8 KB
   for a million. Much larger items add about twice the size of one.
 
+### Following a highlighted row
+
+Give `sort_stable` a listener, and it's told where each item went.
+
+```stet
+import local/pdqsort
+
+data Flight { aircraft: Text, minutes: Int }
+
+// Sorts the flights, and returns the row that the highlighted one is now in.
+fn click(
+  edit flights: [Flight],
+  edit room: [Int],
+  highlighted: Int,
+  before: fn(Flight, Flight) -> Bool,
+) -> Int {
+  // `from` is always a row from before the sort, so compare it with `highlighted`, and not `row`.
+  var row = highlighted
+  pdqsort.sort_stable(edit flights, edit room, before, on_move: (from, to) => {
+    if from == highlighted { row = to }
+  })
+
+  row
+}
+
+fn main() {
+  var flights = [
+    Flight { aircraft: "DC-3", minutes: 90 },
+    Flight { aircraft: "A320", minutes: 60 },
+    Flight { aircraft: "DC-3", minutes: 30 },
+    Flight { aircraft: "C172", minutes: 60 },
+    Flight { aircraft: "A320", minutes: 45 },
+    Flight { aircraft: "DC-3", minutes: 30 },
+  ]
+
+  var room = List.filled(pdqsort.room_needed(flights.size), 0), highlighted = 0
+
+  highlighted = click(edit flights, edit room, highlighted, (a, b) => a.aircraft < b.aircraft)
+  Console.print("row {highlighted}")  // row 3
+
+  highlighted = click(edit flights, edit room, highlighted, (a, b) => a.minutes < b.minutes)
+  Console.print("row {highlighted}")  // row 5
+}
+```
+
+`on_move(from, to)` is called once for each item whose row changes, with its old row and its new
+one, in rising order of the new rows. Rows count from 0, at the start of the slice that you pass.
+
+- An item that ends where it began isn't reported. Nothing is, if `before` fails or the room is too
+  small.
+- The reports are exact even if `before` is inconsistent, or some items look alike.
+- The listener may keep notes, as the comparison may. For ticks or bookmarks, read the old rows'
+  marks and write the new rows' to a copy, since a later report may be from a row that an earlier
+  one led to.
+- **If the listener fails, no item has moved, not even those that it was told of.** `sort_stable`
+  reports no more, and fails with that failure. So keep your old rows until the sort has succeeded,
+  as `click` does, or undo what you've saved.
+- The order, the comparisons and the room are the same as without a listener, and the sort still
+  allocates nothing. Noting the new row of each of a million entries adds under 10 ms. If you give
+  no listener, an optimized build has no code for one.
+
 ## The demo
 
 It makes up a million flights, and clicks the headings that you name, or else each in turn. It uses
@@ -122,7 +185,7 @@ uses the package as it is now.
 | That has happened log2 n times, counting a split into 2^k buckets as k | Falls back on heapsort | heapsort.stet |
 
 `sort_stable` sorts a list of the items' positions, in its room. It only moves the items after its
-last comparison, which is why a failure has nothing to undo.
+last comparison and report, which is why a failure has nothing to undo.
 
 | When | `sort_stable` | In src/ |
 |-|-|-|
@@ -131,7 +194,8 @@ last comparison, which is why a failure has nothing to undo.
 | It isn't | Splits it around a pivot, keeping each side's order | stable.stet |
 | Under an eighth comes before the pivot | Sets aside all the items with the pivot's key | stable.stet |
 | A range has been split about log2 n times, counting a lopsided split as two | Falls back on merging halves | stable.stet, runs.stet |
-| The positions are in order | Moves the items, with at most one swap for each | arrange.stet |
+| The positions are in order | Tells the listener of each one that has changed | reports.stet |
+| It has been told | Moves the items, with at most one swap for each | arrange.stet |
 
 ## Speed
 
@@ -222,16 +286,26 @@ src/order.stet, src/positions.stet and src/proofs/.
   log n calls deep.
 - **With a sound comparison, `sort_stable` keeps items that tie in the order they were in.** With
   the first two, that leaves only one possible result.
-- **A `sort_stable` that fails leaves every item where it was,** whether it was cancelled or refused.
+- **A `sort_stable` that fails leaves every item where it was,** whether it was cancelled or refused,
+  or its listener failed.
 - **It's refused exactly when its room is smaller than `room_needed` says,** and the failure gives
   that amount, which is at most 16 bytes for each item.
+- **When it succeeds, its reports say exactly where every item went,** whatever the comparison
+  answers. Each reported item is in its new row, every other row has the item that it had, and the
+  rows that were left are just those that were filled.
+- **No row is reported twice, or as moving to itself, and the new rows rise.**
+- **A listener's failure ends the reports, and fails the sort.** A sort that fails in any other way
+  has reported nothing.
 
 Where the proofs stop:
 
 - The order, of keys or of ties, isn't proved for a comparison that can fail, edits something or
   uses a port. Nor is it for one that's only sound on your items, such as `<` on floats that have no
-  NaN among them, or a lookup of row numbers.
-- A comparison can still panic or hang by itself, and the stack can run out if too little is left.
+  NaN among them, or a lookup of row numbers. Nor is it if the listener can fail.
+- A report, in these proofs, is a call of `report` in src/reports.stet. That its one line passes the
+  rows on to your listener is only tested.
+- A comparison or a listener can still panic or hang by itself, and the stack can run out if too
+  little is left.
 - They say nothing of how long a sort takes.
 - They're done once, with Int standing for the item's type, and take the claims of std and `random`
   as given. Your build doesn't repeat them. It makes only a brief search, so `stet add` tells of 62
@@ -275,12 +349,20 @@ And these for `sort_stable`:
 - **With too little room, the comparison is never called.**
 - **A comparison's failure reaches the caller, and no call follows it.**
 - **An inconsistent comparison gives the same order in any room,** and loses no item.
+- **A listener hears just the moves that the slow sort makes,** so items that look alike are told
+  apart. A flight is followed through four clicks on the demo's million, and test/readme.sh runs the
+  example above.
+- **Listening changes neither the order nor the comparisons,** with a sound comparison and five
+  inconsistent ones, for up to 100,000 items. The reports alone rebuild the result.
+- **A listener's failure reaches the caller,** who can tell it from the other two.
 - **The comparisons are few.** Keys in order take one pass, and in the opposite order at most two,
   with any ties. A few late entries add one more. Eight different values take at most six, or 16 if
   they're placed to spoil the pivots. Keys from the adversary stay under 2 n log2 n, and
   inconsistent comparisons under 5 n log2 n. Again, another attack might cost more.
-- **All of the work is limited** (test/work.sh), in the same way as for `sort`.
-- **The stack** (test/stack.sh) stays under 12 KB for up to a million items of 88 bytes.
-- **It allocates nothing.**
+- **All of the work is limited** (test/work.sh), in the same way as for `sort`. That's measured
+  without a listener.
+- **The stack** (test/stack.sh) stays under 12 KB for up to a million items of 88 bytes, with a
+  listener or without.
+- **It allocates nothing,** with a listener or without.
 
 The times above are measured by hand, and no test depends on the clock.

@@ -127,6 +127,17 @@ test "a listener's failure ends the reports, and leaves every entry where it was
   }
 }
 
+// The proof of the order leaves out this kind of listener.
+test "a listener that could fail leaves the order alone if it doesn't" {
+  keys = each(Shape.all).keys(600).map(key => key % 500 / 3)
+  var items = numbered(keys), room = room_for(keys.size)
+  pdqsort.sort_stable(edit items, edit room, by_key, (from, to) => {
+    if from == to { fail NotSaved { row: to } }
+  })
+
+  expect items == slow_stable_sorted(numbered(keys), by_key)
+}
+
 fn outcome(room_size: Size, is_canceled: Bool) -> Text {
   var keys = [2, 1], room = List.filled(room_size, 0)
   pdqsort.sort_stable(
