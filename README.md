@@ -286,8 +286,8 @@ src/order.stet, src/positions.stet and src/proofs/.
   log n calls deep.
 - **With a sound comparison, `sort_stable` keeps items that tie in the order they were in.** With
   the first two, that leaves only one possible result.
-- **A `sort_stable` that fails leaves every item where it was,** whether it was cancelled or refused,
-  or its listener failed.
+- **A `sort_stable` that fails leaves every item where it was,** whether it was cancelled or
+  refused, or its listener failed.
 - **It's refused exactly when its room is smaller than `room_needed` says,** and the failure gives
   that amount, which is at most 16 bytes for each item.
 - **When it succeeds, its reports say exactly where every item went,** whatever the comparison

@@ -56,9 +56,14 @@ fn sort_and_follow(edit minutes: [Int], edit room: [Int], highlighted: Int) -> I
   claim never allocates
 
   var row = highlighted
-  pdqsort.sort_stable(edit minutes, edit room, (a, b) => a < b, (from, to) => {
-    if from == highlighted { row = to }
-  })
+  pdqsort.sort_stable(
+    edit minutes,
+    edit room,
+    (a, b) => a < b,
+    (from, to) => {
+      if from == highlighted { row = to }
+    },
+  )
 
   row
 }
