@@ -291,28 +291,33 @@ src/order.stet, src/positions.stet and src/proofs/.
 - **It's refused exactly when its room is smaller than `room_needed` says,** and the failure gives
   that amount, which is at most 16 bytes for each item.
 - **When it succeeds, its reports say exactly where every item went,** whatever the comparison
-  answers. Each reported item is in its new row, every other row has the item that it had, and the
-  rows that were left are just those that were filled.
-- **No row is reported twice, or as moving to itself, and the new rows rise.**
+  answers. Each reported item is in its new row, and every other row has the item that it had. A row
+  is reported as an old row exactly when it's also reported as a new one.
+- **No item is reported twice, or as moving to the row that it was in, and the new rows rise.**
 - **A listener's failure ends the reports, and fails the sort.** A sort that fails in any other way
   has reported nothing.
 
 Where the proofs stop:
 
-- The order, of keys or of ties, isn't proved for a comparison that can fail, edits something or
-  uses a port. Nor is it for one that's only sound on your items, such as `<` on floats that have no
-  NaN among them, or a lookup of row numbers. Nor is it if the listener can fail.
-- A report, in these proofs, is a call of `report` in src/reports.stet. That its one line passes the
-  rows on to your listener is only tested.
-- A comparison or a listener can still panic or hang by itself, and the stack can run out if too
-  little is left.
+- The order, of keys or of ties, isn't proved if the comparison or the listener can fail, or if the
+  comparison edits something or uses a port. Nor is it for a comparison that's only sound on your
+  items, such as `<` on floats that have no NaN among them, or a lookup of row numbers.
+- The three rules about reports are proved for calls of `report`, a one-line helper in
+  src/reports.stet. It's only tested that your listener gets just those calls, and that its failure
+  comes back through them.
+- A comparison or a listener can still panic or hang by itself.
+- A sort panics if too little stack is left, and Stet wants much more left than the sort uses.
+  Called from C on a million Ints, `sort` needed a thread with 240 KB, and `sort_stable` one with
+  80 KB. Even for a hundred, `sort` needed 160 KB.
 - They say nothing of how long a sort takes.
 - They're done once, with Int standing for the item's type, and take the claims of std and `random`
   as given. Your build doesn't repeat them. It makes only a brief search, so `stet add` tells of 62
-  unproved guards and 2 loops that may not end. Those guards stay in your program, but the third
-  proof shows that none of them can fail, and that the loops end.
-- A claim of your own can rest on these, as in programs/claims.stet. Your `stet prove` then repeats
-  them for your item's type, which takes a minute or two. slow/claims.sh checks that it can.
+  unproved guards and 2 loops that may not end. Those guards stay in your program, but the proof
+  that a sort ends and doesn't panic covers them all, and the loops.
+- A claim of your own can rest on these, as in programs/claims.stet, but not on the three about
+  reports. So you can test that your highlight follows its item, but can't prove it from them. Your
+  `stet prove` repeats the proofs for your item's type, which takes a minute or two. slow/claims.sh
+  checks that it can.
 - A program that says `must not panic` can't use this package, as Stet doesn't accept these proofs
   for its guards and its recursion there. `must only panic explicitly` is fine.
 
