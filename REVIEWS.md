@@ -51,3 +51,74 @@ README.md names both of these, and the program does as it says.
   row on a heading, and with a heading that's empty or isn't UTF-8.
 - A user's claim that the highlight ends on the same item. It couldn't be proved, as a user's claim
   can't name `report`. README.md said that one could rest on any of the package's.
+
+## 2027-01-07, at a18ade5
+
+This one looked where the first didn't: at a user's release, at other targets, and at the cost of
+ordinary patterns. No wrong order, lost item or false report was found. There's one new bug, and the
+one about the stack is still open.
+
+### Bug: a program that calls `sort` on texts, or on flights by a float, can't be released
+
+- **Input.** In an empty project, `stet add` a clean clone as `local/pdqsort`, put this in
+  src/main.stet, and run `stet release`.
+
+  ```stet
+  import local/pdqsort
+
+  fn main() {
+    var routes: List<Text> = ["TNCM-TFFJ", "EGLL-KJFK"]
+    pdqsort.sort(edit routes, (a, b) => a < b)
+    Console.print("{routes}")
+  }
+  ```
+
+- **Right answer.** It's released. SPEC.md asks for a package that other programs import, which
+  sorts "any slice with a caller's comparison". The program has no claim or `must` line, and
+  README.md says of the proofs, "Your build doesn't repeat them."
+- **What it did.** No release was built, after two minutes of proving the package's own code:
+  `release: FAILED: 2 claims aren't proved (deps/local.pdqsort/src/blocks.stet:51,
+  deps/local.pdqsort/src/blocks.stet:180)`. That's with `--fresh` on an idle machine, and it fails
+  without that flag too. So do the user's `stet prove` and `stet prove --thorough`. `stet run` and
+  `stet build` work and sort correctly, so a user may not find out until it's time to ship.
+
+| A user's program | `stet release` |
+|-|-|
+| `sort` of a `List<Text>`, as above | **Fails** at blocks.stet:51 and 180 |
+| README.md's first example, with `minutes` as an `F64` | **Fails** at blocks.stet:51 and order.stet:61 |
+| `sort` of `Flight { route: Text, fuel: F64 }` by fuel | **Fails** in the same way |
+| Either that or the `List<Text>`, with `sort_stable` alone | Passes |
+| README.md's three examples, its first by route, and the demo | Passes |
+| `sort` of Ints, of bare floats, by a tuple, or with a comparison that cancels | Passes |
+| Both sorts, of row numbers that look up text | Passes, in about four minutes |
+
+Each of these releases proves some of the package again. README.md's first example took 33 s.
+test/stack.sh is meant to show that a user's release doesn't have to, and the gate has passed.
+
+### For the owner to decide
+
+- **At some sizes, `sort_stable` gains nothing from a few values that come in rotation.** With
+  999,600 entries, and route `row % 20` in each row, it made 25 comparisons an entry, in 322 ms.
+  That's more than for routes that nearly all differ (22.5, in 310 ms). The same entries shuffled
+  took 5.7, in 142 ms, and `sort` takes about 6. Of the 1,000 sizes below a million, 21 took over
+  15. Eight values in rotation took up to 8.5, and six up to 6.3. Is twenty "a few" in rule 4?
+- **`sort` doesn't take late entries out of a falling column as it does from a rising one.** In a
+  million keys whose last 6% are drawn at random, the worst of 40 draws took 17.5 comparisons a key
+  if the rest fall, and 3.6 if they rise. README.md's table gives about 7% "either way".
+- **Built with `--lib js`, `sort_stable` took 2.1 s** to put the demo's million back in date order.
+  With `--lib wasm` it took 0.4 s. A `js` build that calls `sort` also says that Stet's code for two
+  of its functions "failed its own check". The answers were right.
+
+### What was tried
+
+- The releases above, `stet prove deps`, and README.md's commands for the demo and the benchmarks.
+- Both sorts from node, as `js` and as `wasm`, against JavaScript's own sort, on up to 200,000 keys.
+  In 1,374 runs on each, a comparison that was set to fail or throw partway lost no item.
+- The comparisons for 38,080 lists of about 1,000, 60,000 and a million keys: a few values that are
+  skewed, in blocks or in rotation, uneven days, and strays and late entries, rising and falling.
+- 38,625 inconsistent comparisons, such as repeating answers, tolerances and cycles, on up to 2^20
+  keys. `sort` took at most 3.1 n log2 n, and `sort_stable` 1.8. The reports rebuilt each result.
+- `sort` of 100 million Ints and of over 2^32 bytes. Both sorts on items of 256 KB, and in eight
+  tasks at once.
+- Named and stored functions, a comparison and a listener that fail in different ways, a room that's
+  an array or the rest of the items' own list, ticks kept beside the rows, and a sort in a constant.
