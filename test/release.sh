@@ -1,5 +1,7 @@
 #!/bin/sh
 # Releases each of programs/users/ as a user would: alone in a new project, with no saved proofs.
+#
+# A proof that passes for these types could fail for another, so none of the package's may be tried.
 set -eu
 
 package=$PWD
@@ -16,6 +18,10 @@ check() {
   cd "$work/$1"
   cp "$package/programs/users/$1.stet" src/main.stet
   stet release --fresh
+  grep -q '^claims: [0-9]*, not proved here' out/main.report || {
+    echo "The release of $1.stet repeated some of the package's proofs."
+    exit 1
+  }
 
   shift
   out/main > printed
@@ -25,3 +31,4 @@ check() {
 check texts '["EGLL-KJFK", "TNCM-TFFJ"]'
 check floats TNCM-TFFJ LOWI-EDDF EGLL-KJFK
 check rows '[1, 2, 0]' '[1, 2, 0]'
+check others '["EGLL-KJFK", "tncm-tffj"] true' '1 to 0' '0 to 1'
