@@ -34,6 +34,8 @@ These are for both `sort` and `sort_stable`, unless they name one.
    comparison fails or the room is too small.
 10. Listening never changes the order that a successful sort gives, its comparisons or the room that
     it needs.
+11. The package's own proofs never stop the release of a program that has no claims, whatever its
+    entries and comparison are. So a function with a `proved require` is never `pub` or `internal`.
 
 ## Other rules
 - A long range may be split around many pivots, so long as `sort` keeps the two-way split in blocks

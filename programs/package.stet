@@ -1,3 +1,3 @@
 stet 55
 
-package local/pdqsort sha384:7ac6c63dbe39e12929cd4969871edf81d7a9d5fc0f4fbfa64f7f377f50d9d737227e398950855d31816d3513a5cac07b
+package local/pdqsort sha384:36f3c972ef18fa64950fcff9c57bf42bcd318174954257fdbdc45e4812a432b72355718d30a160c3cc3e5d0e3b33958b

@@ -10,13 +10,15 @@
 //
 // If most items tie with a pivot, only those are dealt, and step 3 then finishes the sort.
 
-part proofs/buckets
+// These are parts so that each function with a `proved require` is private. If another module could
+// call one, every user's release would have to repeat the proofs behind it.
+part blocks, splitters
+part proofs/buckets, proofs/splitters
+part proofs/blocks, proofs/block_contents, proofs/block_layout
 
-import ./blocks { Blocks, are_starts }
 import ./merge
 import ./order { is_pivot, is_sound }
 import ./quicksort
-import ./splitters { Splitters, max_buckets }
 
 // If the pivots that it returns `are_common`, the items are now sorted. Otherwise it has written
 // where each bucket starts. All but the first have their pivot just before them.
@@ -27,7 +29,7 @@ pub fn partition<T: Any, E>(
   edit starts: [Size; max_buckets],
   before: fn(T, T) -> Bool fails E,
 ) -> Splitters fails E {
-  require items.size >= 2 * splitters.items_per_bucket
+  require items.size >= 2 * items_per_bucket
   decreases quicksort.depth(items.size) + 3
   claim is_permutation(items, old items)
   claim if succeeds and is_sound(before) {
@@ -42,10 +44,10 @@ pub fn partition<T: Any, E>(
   claim never panics except ["deep recursion"]
   claim terminates
 
-  chosen = splitters.choose(edit items, before)
+  chosen = choose_splitters(edit items, before)
   spec (undealt, first_pivot) = (items, items.size - chosen.count())
   spec chosen_pivots = items[first_pivot..]
-  var dealt = Blocks { size: blocks.size_for(items.size) }
+  var dealt = Blocks { size: block_size_for(items.size) }
   proof blocks_have_room(items.size, chosen.buckets(), dealt.size)
   items.edit_split(items.size - chosen.count(), (edit others, pivots) => {
     dealt.deal(edit others, pivots, ties_only: chosen.are_common, before)

@@ -1,9 +1,9 @@
 // Tells the stable sort's listener which items change row.
 
-import ./positions { is_arrangement }
+part of stable
 
 // Reports each item that `order` moves, in rising order of the new rows.
-pub fn report_moves<E>(order: [Int], on_move: fn(Int, Int) fails E) fails E {
+fn report_moves<E>(order: [Int], on_move: fn(Int, Int) fails E) fails E {
   proved require is_arrangement(order)
   claim every report(from, to, _) returned _ {
     0 <= to < order.size and from == order[to] and from != to

@@ -1,10 +1,8 @@
 // Chooses the pivots that split a long range into buckets, and finds each item's bucket.
 
-part proofs/splitters
+part of buckets
 
 import random
-import ./order { is_sound }
-import ./quicksort
 
 pub const max_levels = 10
 pub const max_buckets = 1 << max_levels
@@ -14,12 +12,12 @@ const samples_per_bucket = 8
 pub const items_per_bucket = 512
 
 // How many items are searched for side by side.
-pub const batch_size = 64
+const batch_size = 64
 
 // Prefetches stall if they come in a burst, so there's one for this many comparisons.
 const prefetch_interval = 8
 
-// Describes the pivots that `choose` has left at the end of a range, in order.
+// Describes the pivots that `choose_splitters` has left at the end of a range, in order.
 pub data Splitters {
   // Each level of a binary search among them doubles the number of buckets.
   levels: Int where 1 <= it <= max_levels,
@@ -34,7 +32,8 @@ pub fn Splitters.count(self) -> Size { @buckets() - 1 }
 
 // Moves the pivots to the end of the items. They're the common keys of a random sample if it has
 // such, and otherwise evenly spaced among its keys.
-pub fn choose<T: Any, E>(edit items: [T], before: fn(T, T) -> Bool fails E) -> Splitters fails E {
+fn choose_splitters<T: Any, E>(edit items: [T], before: fn(T, T) -> Bool fails E) -> Splitters
+    fails E {
   require items.size >= 2 * items_per_bucket
   decreases quicksort.depth(items.size) + 2
   claim is_permutation(items, old items)
@@ -136,7 +135,7 @@ fn find_common<T: Any, E>(
 //
 // The searches go a level at a time, with no branch on a comparison, so that none waits for
 // another. Meanwhile the next batch is prefetched, a little at a time.
-internal fn note_buckets<T: Any, E>(
+fn note_buckets<T: Any, E>(
   batch: [T],
   pivots: [T],
   ties_only: Bool,
@@ -225,7 +224,7 @@ inline fn unless(condition: Bool, amount: Int) -> Int {
 
 // Whether an item can go in this bucket: between the pivots on each side of it, or with
 // `ties_only`, among the ties of the pivot that it follows.
-pub spec fn belongs<T: Any>(
+spec fn belongs<T: Any>(
   item: T,
   bucket: Int,
   pivots: [T],

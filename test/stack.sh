@@ -1,7 +1,5 @@
 #!/bin/sh
 # Measures how much stack a sort takes, on every shape and on hostile keys.
-#
-# It makes a release, so it also shows that a user's doesn't have to repeat the package's proofs.
 set -eu
 
 out=$PWD/tmp/stack

@@ -1,6 +1,6 @@
 // Why sending items to their places ends, and leaves them in the order that was asked for.
 
-part of arrange
+part of stable
 
 // Whether each item has a place of its own, which is where `order` wants it.
 spec fn lead_to_order<T: Any>(items: [T], places: [Int], was: [T], order: [Int]) -> Bool {

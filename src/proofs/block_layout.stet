@@ -1,6 +1,6 @@
 // Why each bucket's blocks end up at the right place among the loose items.
 
-part of blocks
+part of buckets
 
 // Whether each of the first `count` blocks is labeled with a place that suits it.
 spec fn are_places(labels: [u16], count: Int, owners: [u16], cuts: [Int]) -> Bool {

@@ -2,16 +2,14 @@
 
 part of buckets
 
-import ../blocks { are_dealt, is_in_bucket, loose_place }
 import ../order { one_way }
-import ../splitters { belongs }
 
 // Each bucket's first block takes up only a small part of a range.
-proof fn blocks_have_room(items: Size, buckets: Int, size: blocks.BlockSize) {
-  require 2 <= buckets <= max_buckets, buckets * splitters.items_per_bucket <= items
-  require size == blocks.size_for(items)
+proof fn blocks_have_room(items: Size, buckets: Int, size: BlockSize) {
+  require 2 <= buckets <= max_buckets, buckets * items_per_bucket <= items
+  require size == block_size_for(items)
   claim buckets * size <= items - buckets
-  claim (items - (buckets - 1)) / size < blocks.max_blocks
+  claim (items - (buckets - 1)) / size < max_blocks
 }
 
 // Sorting the loose items

@@ -6,8 +6,7 @@ pub module
 
 import ./src/order { is_sound }
 import ./src/quicksort
-import ./src/reports { report }
-import ./src/stable
+import ./src/stable { report }
 
 // Sorts the items in place. `before(a, b)` returns true if `a` has to come before `b`, so compare
 // with `<` or `>`. Items that tie may change places.

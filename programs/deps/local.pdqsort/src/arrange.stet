@@ -1,11 +1,9 @@
 // Moves items into an order that has been worked out beforehand, with at most one swap for each.
 
-part proofs/arrange
-
-import ./positions { is_arrangement }
+part of stable
 
 // How many items ahead a sweep prefetches.
-const lookahead = 32
+const sweep_lookahead = 32
 
 // A sweep's swaps don't wait for each other's memory, as those that follow a cycle do. Each sweep
 // places at least half of the items that are left, so after this many, few have to wait.
@@ -13,7 +11,7 @@ const sweeps = 3
 
 // Moves the item at `order[k]` to k, for each k. `order` has to have each position once, and
 // `places` is overwritten.
-pub fn arrange<T: Any>(edit items: [T], order: [Int], edit places: [Int]) {
+fn arrange<T: Any>(edit items: [T], order: [Int], edit places: [Int]) {
   require order.size == items.size, places.size == items.size
   proved require is_arrangement(order)
   claim is_permutation(items, old items)
@@ -35,7 +33,7 @@ pub fn arrange<T: Any>(edit items: [T], order: [Int], edit places: [Int]) {
     invariant is_permutation(items, old items), lead_to_order(items, places, old items, order)
 
     for at in 0..items.size {
-      prefetch_swap(items, places, at + lookahead)
+      prefetch_swap(items, places, at + sweep_lookahead)
       if places[at] != at { send_to_place(edit items, edit places, at) }
     }
   }

@@ -1,22 +1,15 @@
 // Collects each bucket's items in blocks of one size, and then moves the blocks to their places.
-//
-// A function with a `proved require` mustn't be `pub`, or every user's release would prove it
-// again.
 
-part proofs/blocks
-part proofs/block_contents
-part proofs/block_layout
+part of buckets
 
-import ./splitters { batch_size, belongs, max_buckets }
+const min_block_size = 32
+const max_blocks = 1 << 15
+const no_bucket: u16 = 0xffff
 
-const min_size = 32
-pub const max_blocks = 1 << 15
-pub const no_bucket: u16 = 0xffff
-
-pub type BlockSize = Size where it.is_power_of_two()
+type BlockSize = Size where it.is_power_of_two()
 
 // The blocks that a range is cut into.
-pub data Blocks {
+data Blocks {
   size: BlockSize,
 
   // How many blocks at the front have been filled. The items after them are loose.
@@ -27,11 +20,11 @@ pub data Blocks {
 }
 
 // The size of block for a range of this many items.
-pub fn size_for(count: Size) -> BlockSize {
+fn block_size_for(count: Size) -> BlockSize {
   claim count / result < max_blocks
-  claim result == min_size or result * max_blocks <= 2 * count
+  claim result == min_block_size or result * max_blocks <= 2 * count
 
-  max(min_size, 1 << (count / max_blocks).bit_width())
+  max(min_block_size, 1 << (count / max_blocks).bit_width())
 }
 
 // Fills blocks with one bucket's items each, and leaves them at the front. With `ties_only`, an
@@ -40,7 +33,7 @@ pub fn size_for(count: Size) -> BlockSize {
 // There's no spare memory for the buckets' open blocks, so the first items make room: they're never
 // dealt, and each item that is dealt changes places with one of them. That leaves a stretch of
 // loose items behind the reader, which new blocks are cut from.
-internal fn Blocks.deal<T: Any, E>(
+fn Blocks.deal<T: Any, E>(
   edit self,
   edit items: [T],
   pivots: [T],
@@ -82,13 +75,7 @@ internal fn Blocks.deal<T: Any, E>(
   for start in count * size..=items.size - batch_size by batch_size {
     invariant is_permutation(items, old items)
 
-    splitters.note_buckets(
-      items[start..start + batch_size],
-      pivots,
-      ties_only,
-      edit buckets,
-      before,
-    )
+    note_buckets(items[start..start + batch_size], pivots, ties_only, edit buckets, before)
 
     spec noted = items
 
@@ -175,7 +162,7 @@ fn Blocks.close_gaps<T: Any>(edit self, edit items: [T]) {
 
 // Moves each bucket's full blocks in among the loose items, which stay in order. `starts` says how
 // many of those go before each bucket's blocks, and is changed to where the blocks then start.
-internal fn Blocks.insert<T: Any>(edit self, edit items: [T], edit starts: [Size]) {
+fn Blocks.insert<T: Any>(edit self, edit items: [T], edit starts: [Size]) {
   require 0 < starts.size <= max_buckets
   proved require items.size / @size < max_blocks, @has_labels_below(starts.size)
   proved require are_starts(starts, items.size - @full * @size)
@@ -346,7 +333,7 @@ inline fn swap_ranges<T: Any>(edit items: [T], a: Size, b: Size, size: Size, nex
 }
 
 // Whether each full block belongs to one of this many buckets.
-pub spec fn Blocks.has_labels_below(self, buckets: Int) -> Bool {
+spec fn Blocks.has_labels_below(self, buckets: Int) -> Bool {
   @full < max_blocks and every k in 0..@full { @labels[k] < buckets }
 }
 
@@ -361,7 +348,7 @@ pub spec fn are_starts(starts: [Size], size: Int) -> Bool {
 }
 
 // Whether each item belongs in the bucket that its block is labeled with.
-pub spec fn are_dealt<T: Any>(
+spec fn are_dealt<T: Any>(
   items: [T],
   labels: [u16],
   size: BlockSize,
@@ -375,12 +362,12 @@ pub spec fn are_dealt<T: Any>(
 }
 
 // The label of the block that an item is in.
-pub spec fn label_at(labels: [u16], at: Int, size: BlockSize) -> Int {
+spec fn label_at(labels: [u16], at: Int, size: BlockSize) -> Int {
   Int(labels.get(at / size) else no_bucket)
 }
 
 // Whether each bucket now has items from its own blocks, and then its loose items in their order.
-pub spec fn Blocks.are_inserted<T: Any>(
+spec fn Blocks.are_inserted<T: Any>(
   self,
   was: [T],
   was_starts: [Size],
@@ -393,7 +380,7 @@ pub spec fn Blocks.are_inserted<T: Any>(
   }
 }
 
-pub spec fn Blocks.is_inserted<T: Any>(
+spec fn Blocks.is_inserted<T: Any>(
   self,
   item: T,
   at: Int,
@@ -412,20 +399,14 @@ pub spec fn Blocks.is_inserted<T: Any>(
 }
 
 // A bucket's places include that of the next one's pivot.
-pub spec fn is_in_bucket(at: Int, bucket: Int, starts: [Size]) -> Bool {
+spec fn is_in_bucket(at: Int, bucket: Int, starts: [Size]) -> Bool {
   0 <= bucket < starts.size
     and starts[bucket] <= at
     and (bucket + 1 == starts.size or at < starts[bucket + 1])
 }
 
 // Where a loose item of this bucket was among the loose ones, before `dealt` items were inserted.
-pub spec fn loose_place(
-  at: Int,
-  bucket: Size,
-  was_starts: [Size],
-  starts: [Size],
-  dealt: Int,
-) -> Int {
+spec fn loose_place(at: Int, bucket: Size, was_starts: [Size], starts: [Size], dealt: Int) -> Int {
   at
     - if bucket + 1 < min(starts.size, was_starts.size) {
       starts[bucket + 1] - was_starts[bucket + 1]
@@ -435,7 +416,7 @@ pub spec fn loose_place(
 }
 
 // Whether an item is one of the first `dealt`, in a block of this bucket.
-pub spec fn was_dealt<T: Any>(
+spec fn was_dealt<T: Any>(
   item: T,
   bucket: Int,
   items: [T],

@@ -2,17 +2,16 @@
 
 part proofs/quicksort
 
-import ./buckets
+import ./buckets { are_starts, max_buckets, max_levels }
 import ./heapsort
 import ./insertion
 import ./order { is_same_except, is_sound }
 import ./partition { Split, partition }
 import ./pivot
 import ./presorted
-import ./splitters { max_buckets, max_levels }
 
 // A shorter range has too few items for even two buckets.
-const min_bucket_threshold = 2 * splitters.items_per_bucket
+const min_bucket_threshold = 2 * buckets.items_per_bucket
 
 pub fn sort<T: Any, E>(edit items: [T], before: fn(T, T) -> Bool fails E) fails E {
   claim is_permutation(items, old items)

@@ -1,13 +1,12 @@
 // The stable sort's runs, which are lists of positions whose items are in order.
 
-import ./order { is_sound }
-import ./positions { are_ahead, are_below, are_earlier, is_rising, is_run }
+part of stable
 
 // How many positions ahead a pass prefetches.
 const lookahead = 32
 
 // Fetches the item that a pass over `order` will soon need, as it's now at `at`.
-pub inline fn prefetch_ahead<T: Any>(items: [T], order: [Int], at: Size) {
+inline fn prefetch_ahead<T: Any>(items: [T], order: [Int], at: Size) {
   if order.get(at + lookahead) is some(position) { items.prefetch(position) }
 }
 
@@ -16,7 +15,7 @@ pub inline fn prefetch_ahead<T: Any>(items: [T], order: [Int], at: Size) {
 //
 // Falling items are seen as stretches that don't fall, such as a day's flights, each wholly below
 // the one before. Only the order of the stretches is turned around, so ties keep theirs.
-pub fn find_long<T: Any, E>(
+fn find_long_run<T: Any, E>(
   items: [T],
   edit order: [Int],
   edit spare: [Int],
@@ -92,7 +91,7 @@ inline fn rising_size<T: Any, E>(items: [T], order: [Int], before: fn(T, T) -> B
 }
 
 // Merges the runs order[..middle] and order[middle..]. The first one wins a tie.
-pub fn merge<T: Any, E>(
+fn merge_runs<T: Any, E>(
   items: [T],
   edit order: [Int],
   middle: Size,

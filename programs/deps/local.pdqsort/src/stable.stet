@@ -4,13 +4,15 @@
 // It's a quicksort whose splits keep each side's order, so that a key's ties stay together and are
 // finished in one pass. Merging takes over where that's quicker, or where the splits go badly.
 
-part proofs/stable
+// These are parts so that each function with a `proved require` is private. If another module could
+// call one, every user's release would have to repeat the proofs behind it.
+part arrange, reports, runs
+part proofs/arrange, proofs/stable
 
-import ./arrange { arrange }
 import ./order { is_sound }
-import ./positions { are_below, are_earlier, is_ahead, is_rising, is_run }
-import ./reports
-import ./runs
+import ./positions {
+  are_ahead, are_below, are_earlier, is_ahead, is_arrangement, is_rising, is_run,
+}
 
 // A range of up to this many positions goes to insertion sort.
 const max_short = 16
@@ -41,7 +43,7 @@ pub fn sort<T: Any, E>(
   sort_positions(items, edit order, edit spare, order.size.bit_width(), before)
 
   // The listener can't see the items, so it's told first, and its failure has nothing to undo.
-  reports.report_moves(order, on_move)
+  report_moves(order, on_move)
   arrange(edit items, order, edit spare)
   proof if is_sound(before) { keeps_ties_by_indexes(items, old items, order, before) }
 }
@@ -67,7 +69,7 @@ fn sort_positions<T: Any, E>(
   size = order.size
   if size <= max_short { return insert_each(items, edit order, before) }
 
-  run = runs.find_long(items, edit order, edit spare, before)
+  run = find_long_run(items, edit order, edit spare, before)
   if run == size { return }
 
   if run is none and chances >= 2 {
@@ -88,7 +90,7 @@ fn sort_positions<T: Any, E>(
   }
 
   sort_positions(items, edit order[middle..], edit spare, chances, before)
-  runs.merge(items, edit order, middle, edit spare, before)
+  merge_runs(items, edit order, middle, edit spare, before)
 }
 
 // Splits the positions around a pivot, and returns (low, high). What's left is to sort order[..low]
@@ -185,7 +187,7 @@ fn partition<T: Any, E>(
         and are_earlier(spare[..at - lefts], (old order)[at..])
     }
 
-    runs.prefetch_ahead(items, order, at)
+    prefetch_ahead(items, order, at)
     position = order[at]
     is_left = goes_left(items[position])
 

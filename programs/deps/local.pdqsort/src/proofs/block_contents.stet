@@ -1,6 +1,6 @@
 // Why each block holds its own bucket's items, wherever it's moved to.
 
-part of blocks
+part of buckets
 
 // Whether the full blocks, and the filled parts of the open ones, have only their buckets' items.
 spec fn is_filled<T: Any>(

@@ -1,6 +1,6 @@
 // Why every block that's named exists, and why each gets a place of its own.
 
-part of blocks
+part of buckets
 
 // Dealing
 

@@ -2,7 +2,6 @@
 
 part of quicksort
 
-import ../blocks { are_starts }
 import ../order { is_pivot, moves_within }
 
 // Whether the items that come before the one at `middle` are exactly those on its left.

@@ -1,6 +1,6 @@
 // Why the pivots are in order, and the searches among them stay in range.
 
-part of splitters
+part of buckets
 
 // Whether each of the first `count` places is at least `gap` after those before it.
 spec fn are_apart(places: [u16], count: Int, gap: Int) -> Bool {
