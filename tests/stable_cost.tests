@@ -72,6 +72,13 @@ test "a few values take a few passes, however they're spread" {
   expect cost_per_key(each(cycling, in_blocks, ever_rarer).map(key => direction * key)) <= 6.0
 }
 
+test "twenty routes in rotation take a few passes" {
+  var items = numbered(List.filled_by(999_600, row => row % 20))
+  expect cost_to_sort(edit items) <= 10.0
+  expect [0, 1, 2, 49_980, 999_599].map(row => items[row].id) == [0, 20, 40, 1, 999_599]
+  expect cost_per_key(List.filled_by(31_807, row => row % 20)) <= 10.0
+}
+
 // Six rare values are wherever the first pivots come from, and the rest are two common ones.
 test "eight values take a few passes even if the pivots are as bad as can be" {
   count = 1 << 18
