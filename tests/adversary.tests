@@ -15,8 +15,19 @@ pub fn hostile_keys(size: Size, ties: Size = 1) -> List<Int> {
 
 // The same, but built to defeat the stable sort.
 pub fn hostile_to_stable(size: Size, ties: Size = 1) -> List<Int> {
-  var adversary = Adversary.new(size, ties), positions = List.filled_by(size, i => i)
-  var room = List.filled(pdqsort.room_needed(size), 0)
+  watch_stable(List.filled_by(size, i => i), Adversary.new(size, ties))
+}
+
+// A few values in strict rotation, whose order within it is chosen to defeat the stable sort.
+pub fn hostile_rotation(size: Size, values: Size) -> List<Int> {
+  turns = List.filled_by(size, i => i % values)
+  keys = watch_stable(turns, Adversary.new(values, ties: 1))
+  turns.map(turn => keys[turn])
+}
+
+// Sorts positions in the adversary's keys, and returns the keys that it settled on.
+fn watch_stable(take positions: List<Int>, take adversary: Adversary) -> List<Int> {
+  var room = List.filled(pdqsort.room_needed(positions.size), 0)
   pdqsort.sort_stable(edit positions, edit room, (a, b) => adversary.answer(a, b)) catch _ {
     panic("the room is as large as was asked for")
   }
