@@ -14,3 +14,11 @@ test "a pivot that has the least key has its ties set aside" {
   expect split(items, edit order, edit spare, by_key) == (0, 90)
   expect order.map(at => items[at]) == slow_stable_sorted(items, by_key)
 }
+
+expect [0, 1, 2, 3, 4, 9, 19, 49, 47_599].filter(is_prime) == [2, 3, 19, 47_599]
+
+test "a sample's step is a prime, and spans at least half of the range" (extra: u16) {
+  widest = 2 + Int(extra)
+  step = sample_step(widest)
+  expect is_prime(step) and widest / 2 <= step <= widest
+}

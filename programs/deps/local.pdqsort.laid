@@ -1,1 +1,1 @@
-36f3c972ef18fa64950fcff9c57bf42bcd318174954257fdbdc45e4812a432b72355718d30a160c3cc3e5d0e3b33958b
+90729854c3ef7dbcdfdbc2154a449f88ec72370eb99b74eafe1d0eb54a444a11adce51a4d0eb02f9ab8d1b0ea7906fb8

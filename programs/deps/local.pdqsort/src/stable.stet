@@ -9,6 +9,7 @@
 part arrange, reports, runs
 part proofs/arrange, proofs/stable
 
+import random
 import ./order { is_sound }
 import ./positions {
   are_ahead, are_below, are_earlier, is_ahead, is_arrangement, is_rising, is_run,
@@ -139,11 +140,31 @@ fn choose_pivot<T: Any, E>(
   claim terminates
 
   count = order.size.bit_width() | 1
-  step = order.size / count
-  for k in 0..count { spare[k] = order[k * step + step / 2] }
+  step = sample_step(order.size / count)
+  first = (order.size - (count - 1) * step) / 2
+  for k in 0..count { spare[k] = order[first + k * step] }
 
   insert_each(items, edit spare[..count], before)
   spare[count / 2]
+}
+
+// Returns a drawn prime that's close to `widest`, and no greater.
+//
+// If keys come in rotation, so do those on each side of a split, and a step that kept time with
+// them would give bad pivots at every level. A prime step meets each key of a shorter rotation
+// before it meets any twice. A drawn one seldom keeps time with a longer rotation for two levels.
+fn sample_step(widest: Size) -> Size {
+  require widest >= 2
+  claim 2 <= result <= widest
+
+  // A fixed seed makes a sort repeatable.
+  var rng = random.new(widest), step = widest - rng.below(widest / 8 + 1)
+  while step > 2 and not is_prime(step) { step -= 1 }
+  step
+}
+
+fn is_prime(number: Size) -> Bool {
+  number >= 2 and every factor in 2..=number.isqrt() { number % factor != 0 }
 }
 
 // Moves the positions whose items go left to the front, and returns how many they are. Each side
