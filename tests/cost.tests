@@ -86,6 +86,17 @@ test "one late entry in 200 takes little over one pass" {
   expect cost_per_key(Shape.ascending.keys(count) + late) <= 1.25
 }
 
+test "60,000 late entries in a million take a few passes, whether the rest rise or fall" {
+  rest = List.filled_by(940_000, i => i)
+  late = List.filled_by(60_000, i => 7919 * i % 940_000)
+  expect cost_per_key(each(rest, rest.reversed()) + late) <= 5.0
+}
+
+test "20,000 new highest keys after a million that fall take a few passes" {
+  keys = List.filled_by(1_000_000, i => if i < 980_000 { 979_999 - i } else { i })
+  expect cost_per_key(keys) <= 5.0
+}
+
 test "a few different values take a few passes, however many items there are" {
   count = each(size / 4, size * 4)
   expect cost_per_key(Shape.two_values.keys(count)) <= 3.2
