@@ -13,7 +13,20 @@ pub fn hostile_keys(size: Size, ties: Size = 1) -> List<Int> {
   adversary.keys
 }
 
-// The same, but built to defeat the stable sort.
+// Returns keys to follow `rest`, which are all less than those and are built to defeat the sort.
+pub fn hostile_late_keys(rest: [Int], count: Size) -> List<Int> {
+  offset = (rest.min() else 0) - count - 1
+  var adversary = Adversary.new(count, ties: 1)
+  var positions = List.filled_by(rest.size + count, i => i)
+  pdqsort.sort(edit positions, (a, b) => {
+    if min(a, b) >= rest.size { return adversary.answer(a - rest.size, b - rest.size) }
+    if max(a, b) >= rest.size { a > b } else { rest[a] < rest[b] }
+  })
+
+  adversary.keys.map(key => offset + key)
+}
+
+// As `hostile_keys`, but built to defeat the stable sort.
 pub fn hostile_to_stable(size: Size, ties: Size = 1) -> List<Int> {
   watch_stable(List.filled_by(size, i => i), Adversary.new(size, ties))
 }
