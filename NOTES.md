@@ -18,7 +18,9 @@ These are for both `sort` and `sort_stable`, unless they name one.
    For `sort_stable`, so does one in the opposite order, with or without ties, and one that's in
    order but for a few late entries at the end. Entries in order take it about one comparison each,
    and none moves. Up to twenty values are a few. In strict rotation, they take `sort_stable` at
-   most 10 comparisons an entry, in any logbook of a thousand entries or more.
+   most 10 comparisons an entry, in any logbook of a thousand entries or more. In a million keys, up
+   to 6% of late entries at the end take `sort` at most 5 comparisons a key, whether the rest rise
+   or fall.
 5. A sort allocates nothing, and takes little stack. `sort` needs no other memory. `sort_stable` is
    lent a room, and needs at most 16 bytes of it for each entry, however large the entries are.
 6. A million logbook entries are reordered in a fraction of a second, even by hostile keys if those

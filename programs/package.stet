@@ -1,3 +1,3 @@
 stet 55
 
-package local/pdqsort sha384:90729854c3ef7dbcdfdbc2154a449f88ec72370eb99b74eafe1d0eb54a444a11adce51a4d0eb02f9ab8d1b0ea7906fb8
+package local/pdqsort sha384:1dbfed236b3c4c92dcded033cd4d61ae781effbc1ff4faa5d9e47c97b9902c8061f5fe8cdc7eba94a0a24ba993e4981e

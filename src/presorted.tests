@@ -23,6 +23,24 @@ test "it finishes with as many strays as it allows, and gives up on more" {
   expect is_sorted_from(items, keys) == (late == 21)
 }
 
+test "it finishes with strays that are all at the front, short of its samples" {
+  keys = List.filled_by(1600, i => if i < 100 { 1600 + i } else { i })
+  var items = numbered(keys)
+  expect try_finish(edit items, by_key)
+  expect is_sorted_from(items, keys)
+}
+
+test "it gives up early on a range whose samples are in order by chance" {
+  stint = each(1, 50)
+  var keys = List.filled_by(80_000, i => i / stint % 5), comparisons = 0
+  expect not try_finish(edit keys, (a, b) => {
+    comparisons += 1
+    a < b
+  })
+
+  expect comparisons <= keys.size / 20
+}
+
 test "a reversed range is finished wherever two neighbors have changed places" {
   size = each(40, 41)
   for at in 0..size - 1 {

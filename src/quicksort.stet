@@ -176,6 +176,8 @@ fn sort_by_buckets<T: Any, E>(edit items: [T], range: Range, before: fn(T, T) ->
   claim terminates
 
   var starts: [Size; max_buckets] = [0; max_buckets]
+
+  // allow(deep-input): each `decreases` on the way is a logarithm, which `stet prove` checks.
   chosen = buckets.partition(edit items[range.start..range.end], edit starts, before)
   if chosen.are_common { return }
 

@@ -41,6 +41,7 @@ for log2_size in 15 20; do
     for reach in 1 1000; do check 80 "late(n, $rarity, $reach)"; done
   done
 
+  check 160 "late(n, 17, 1).map(key => -key)"
   for rarity in 1000 100 20; do check 160 "astray(n, $rarity)"; done
 
   # Order n log n.
