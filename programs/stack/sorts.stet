@@ -1,4 +1,4 @@
-// The sorts whose stack host.c measures, as a C library.
+// The sorts whose stack host.c measures and threads.c limits, as a C library.
 import local/pdqsort
 import /tests/adversary
 import /tests/shapes { Shape }
@@ -24,6 +24,12 @@ export fn fill(edit keys: [Int], nth: Int) -> Bool {
 }
 
 export fn sort_keys(edit keys: [Int]) { pdqsort.sort(edit keys, (a, b) => a < b) }
+
+export fn sort_keys_stably(edit keys: [Int], edit room: [Int]) {
+  pdqsort.sort_stable(edit keys, edit room, (a, b) => a < b) catch _ {
+    panic("the host lends enough room")
+  }
+}
 
 export fn sort_entries(edit entries: [Entry]) {
   pdqsort.sort(edit entries, (a, b) => a.key < b.key)
