@@ -2,8 +2,26 @@
 # Calls each sort from C, on a thread with just the stack that README.md's first table gives for it.
 set -eu
 
-out=$PWD/tmp/threads
-programs/stet.sh release --lib c stack/sorts.stet -o "$out"
-cc -O2 -iquote "$out" programs/stack/threads.c "$out/sorts_rt.c" "$out/libsorts.a" -pthread -lm \
-  -o "$out/threads"
-"$out/threads" $(grep '^| Stack' README.md | grep -o '[0-9]\+')
+package=$PWD
+work=$(mktemp -d)
+trap 'rm -rf "$work"' EXIT
+cp programs/package.stet "$work"
+programs/update.sh "$work"
+cd "$work"
+
+set -- $(grep '^| Stack' "$package/README.md" | grep -o '[0-9]\+')
+plain=$1 stable=$2
+
+# check BYTES COUNT SORT_KB SORT_STABLE_KB sorts up to COUNT entries of that many bytes.
+check() {
+  sed "s/\[Int; 10\]/[Int; $(($1 / 8 - 1))]/" "$package/programs/stack/sorts.stet" > sorts.stet
+  stet release --lib c sorts.stet -o "$1"
+  cc -O2 -iquote "$1" "$package/programs/stack/threads.c" "$1/sorts_rt.c" "$1/libsorts.a" \
+    -pthread -lm -o "$1/threads"
+  "$1/threads" "$3" "$4" "$2"
+}
+
+check 88 1000000 "$plain" "$stable"
+
+# Of the sizes up to 1 KB that were measured, this one needs the most.
+check 512 70000 "$plain" "$stable"

@@ -1,17 +1,20 @@
 // Runs each sort on a new thread with just the stack that it's told, and checks the keys' order.
 //
-//     threads SORT_KB SORT_STABLE_KB
+//     threads SORT_KB SORT_STABLE_KB LARGEST_COUNT
 #include "sorts.h"
 #include <pthread.h>
 #include <stdio.h>
 #include <stdlib.h>
 
-enum { most_items = 1000000, drawn = 0 };
+enum { longest_without_buckets = 65535, most_items = 1000000 };
 
-typedef enum { plain_keys, plain_entries, stable_keys, stable_entries } Way;
+typedef enum {
+  plain_keys, plain_entries, plain_lying,
+  stable_keys, stable_entries, stable_lying, stable_listening, ways
+} Way;
 
 static int64_t made[most_items], keys[most_items], room[2 * most_items];
-static sorts_Entry entries[most_items];
+static sorts_Entry *entries;
 static size_t plain_stack, stable_stack;
 
 typedef struct { Way way; size_t size; } Job;
@@ -23,8 +26,11 @@ static void *sort(void *argument) {
   switch (job->way) {
     case plain_keys: sorts_sort_keys(numbers); break;
     case plain_entries: sorts_sort_entries(logbook); break;
+    case plain_lying: sorts_sort_with_lies(numbers, 1000); break;
     case stable_keys: sorts_sort_keys_stably(numbers, lent); break;
     case stable_entries: sorts_sort_stable(logbook, lent, 0); break;
+    case stable_lying: sorts_sort_stable(logbook, lent, 1000); break;
+    default: sorts_sort_listening(logbook, lent);
   }
 
   return NULL;
@@ -42,6 +48,8 @@ static void check(Way way, size_t size) {
       || pthread_create(&thread, &attributes, sort, &job) || pthread_join(thread, NULL)) abort();
   pthread_attr_destroy(&attributes);
 
+  if (way == plain_lying || way == stable_lying) return;
+
   bool has_keys = way == plain_keys || way == stable_keys;
   for (size_t i = 1; i < size; i++) {
     if (has_keys ? keys[i - 1] <= keys[i] : entries[i - 1].key <= entries[i].key) continue;
@@ -51,27 +59,19 @@ static void check(Way way, size_t size) {
   }
 }
 
-static bool make(size_t size, int kind) {
-  return sorts_fill((sorts_MutableIntSlice){made, size}, kind);
-}
-
 int main(int count, char **arguments) {
-  if (count != 3) return 2;
+  if (count != 4) return 2;
   plain_stack = atol(arguments[1]) << 10;
   stable_stack = atol(arguments[2]) << 10;
 
-  const size_t sizes[] = {100, most_items};
-  for (size_t s = 0; s < sizeof sizes / sizeof *sizes; s++) {
-    make(sizes[s], drawn);
-    check(plain_keys, sizes[s]);
-    check(stable_keys, sizes[s]);
-  }
+  size_t largest = atol(arguments[3]);
+  if (largest < longest_without_buckets || largest > most_items) return 2;
+  entries = calloc(largest, sizeof *entries);
 
-  // The last two kinds are hostile, one to each sort.
-  int kinds = 0;
-  while (make(1, kinds)) kinds++;
-  make(most_items, kinds - 2);
-  check(plain_entries, most_items);
-  make(most_items, kinds - 1);
-  check(stable_entries, most_items);
+  const size_t sizes[] = {100, longest_without_buckets, largest};
+  for (size_t s = 0; s < sizeof sizes / sizeof *sizes; s++) {
+    for (int kind = 0; sorts_fill((sorts_MutableIntSlice){made, sizes[s]}, kind); kind++) {
+      for (Way way = 0; way < ways; way++) check(way, sizes[s]);
+    }
+  }
 }
