@@ -21,8 +21,9 @@ These are for both `sort` and `sort_stable`, unless they name one.
    most 10 comparisons an entry, in any logbook of a thousand entries or more. In a million keys, up
    to 6% of late entries at the end take `sort` at most 5 comparisons a key, whether the rest rise
    or fall.
-5. A sort allocates nothing, and takes little stack. `sort` needs no other memory. `sort_stable` is
-   lent a room, and needs at most 16 bytes of it for each entry, however large the entries are.
+5. A sort allocates nothing, and finishes on a thread with just the stack that README.md gives for
+   it. `sort` needs no other memory. `sort_stable` is lent a room, and needs at most 16 bytes of it
+   for each entry, however large the entries are.
 6. A million logbook entries are reordered in a fraction of a second, even by hostile keys if those
    are numbers. Hostile keys that are text, or that the caller looks up elsewhere, need only cost
    order n log n.

@@ -20,7 +20,21 @@ on a column in no order.
 | If the comparison fails | The items are all there, in some order | No item has moved |
 | Tells a listener where items went | No | If you give it one |
 | Room that you lend it | None | 16 bytes for each item |
-| Stack, for a million logbook entries | Up to about 95 KB | Up to about 8 KB |
+| Stack to give its thread | 384 KB | 224 KB |
+| More stack, for items over a KB | 40 times an item's size | 12 times an item's size |
+
+Those stacks are enough for up to a million items, with any keys, in a native release that has
+either sort or both. A short list needs much of that too, since Stet stops a recursion unless about
+150 KB is still free. With too little, a sort panics, which aborts a C host. These add to the need:
+
+- **More items.** Add 8 KB for each doubling past a million.
+- **Large items,** as in the table. Go by the largest that your library sorts anywhere. What an item
+  points to, such as a text's bytes, doesn't count.
+- **A comparison or a listener that takes over a KB of stack.** Count it as an item of that size.
+- **Large frames anywhere else in your library,** since Stet keeps room for those as well. If its
+  header's `NAME_stet_own_stack` is over 96 KB, add the difference. The header's `NAME_stet_stack`
+  leaves out recursion, so it's too little for a sort.
+- **Whatever the thread has already used** when it calls.
 
 ### `sort`
 
@@ -46,10 +60,7 @@ with `<`, or with `>` for the largest first.
 
 - Items that tie may change places, but the same input always gives the same result. To break ties,
   compare tuples, as in `(a.minutes, a.number) < (b.minutes, b.number)`.
-- Items are only swapped, so they needn't be copyable, and nothing is allocated. A sort of 65,536
-  items or more takes about 85 KB of stack, or 95 KB for a million hostile keys. A shorter one
-  takes about 4 KB. Items much larger than a logbook's entry take more: with 4 KB each, a long sort
-  takes about 135 KB and a shorter one 60 KB.
+- Items are only swapped, so they needn't be copyable, and nothing is allocated.
 - If `before` is inconsistent (as `<` is on floats with a NaN among them), the order means nothing,
   but every item is still there, and the cost is still order n log n.
 - If `before` fails, say to cancel a sort, `sort` fails with it. Every item is still there, in some
@@ -90,8 +101,7 @@ the largest first, compare with `>`, since reversing the result would turn its t
 - If `before` fails, `sort_stable` stops at once and fails with it, and every item is where it was.
 - If `before` is inconsistent, the order means nothing, but the same answers give the same order,
   every item is still there, and the cost is still order n log n.
-- Nothing is allocated. It takes up to about 4 KB of stack for a thousand logbook entries, and 8 KB
-  for a million. Much larger items add about twice the size of one.
+- Nothing is allocated.
 
 ### Following a highlighted row
 
@@ -306,9 +316,7 @@ Where the proofs stop:
   src/reports.stet. It's only tested that your listener gets just those calls, and that its failure
   comes back through them.
 - A comparison or a listener can still panic or hang by itself.
-- A sort panics if too little stack is left, and Stet wants much more left than the sort uses.
-  Called from C on a million Ints, `sort` needed a thread with 240 KB, and `sort_stable` one with
-  80 KB. Even for a hundred, `sort` needed 160 KB.
+- A sort panics if too little stack is left. How much is enough is only tested.
 - They say nothing of how long a sort takes.
 - They're done once, with Int standing for the item's type, and take the claims of std and `random`
   as given. Your build doesn't repeat them. It makes only a brief search, so `stet add` tells of 62
@@ -339,9 +347,6 @@ These are tested for `sort`:
 - **All of the work is limited, swaps included** (test/work.sh). At 32,768 keys and at a million,
   it's held to a multiple of n for sorted keys, few values and strays, and of n log2 n for other
   patterns, hostile keys and lies.
-- **The stack** (test/stack.sh) stays under 8 KB for fewer than 65,536 items, and under 112 KB for
-  up to a million. That's measured in a release, on every pattern, hostile keys and lies, with items
-  of 8 and 88 bytes.
 - **The same input gives the same result,** by way of the same comparisons.
 - **A sort allocates nothing.**
 
@@ -366,8 +371,12 @@ And these for `sort_stable`:
   inconsistent comparisons under 5 n log2 n. Again, another attack might cost more.
 - **All of the work is limited** (test/work.sh), in the same way as for `sort`. That's measured
   without a listener.
-- **The stack** (test/stack.sh) stays under 12 KB for up to a million items of 88 bytes, with a
-  listener or without.
 - **It allocates nothing,** with a listener or without.
+
+And these for both:
+
+- **A thread with just the stack in the first table is enough** (test/threads.sh), for every pattern,
+  hostile keys and lies. That's tried from C on x86-64, with up to a million items of 8 and 88 bytes,
+  and 70,000 of 512 bytes and of 4 KB. test/stack.sh also limits the part of it that a sort writes.
 
 The times above are measured by hand, and no test depends on the clock.

@@ -9,8 +9,8 @@ cp programs/package.stet "$work"
 programs/update.sh "$work"
 cd "$work"
 
-set -- $(grep '^| Stack' "$package/README.md" | grep -o '[0-9]\+')
-plain=$1 stable=$2
+set -- $(grep '^| Stack\|^| More stack' "$package/README.md" | grep -o '[0-9]\+')
+plain=$1 stable=$2 plain_items=$3 stable_items=$4
 
 # check BYTES COUNT SORT_KB SORT_STABLE_KB sorts up to COUNT entries of that many bytes.
 check() {
@@ -25,3 +25,4 @@ check 88 1000000 "$plain" "$stable"
 
 # Of the sizes up to 1 KB that were measured, this one needs the most.
 check 512 70000 "$plain" "$stable"
+check 4096 70000 $((plain + 4 * plain_items)) $((stable + 4 * stable_items))

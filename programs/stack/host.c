@@ -7,7 +7,7 @@
 
 enum { stack_size = 4 << 20, pattern = 0xa5, most_items = 1 << 20, bucket_threshold = 1 << 16 };
 
-// These are the limits that README.md gives.
+// A thread needs more than these, for what Stet keeps free. threads.c tests the whole amount.
 enum { short_limit = 8 << 10, long_limit = 112 << 10, stable_limit = 12 << 10 };
 
 typedef enum {
