@@ -62,7 +62,8 @@ with `<`, or with `>` for the largest first.
   compare tuples, as in `(a.minutes, a.number) < (b.minutes, b.number)`.
 - Items are only swapped, so they needn't be copyable, and nothing is allocated.
 - If `before` is inconsistent (as `<` is on floats with a NaN among them), the order means nothing,
-  but every item is still there, and the cost is still order n log n.
+  but every item is still there, and the cost is still order n log n. For such floats, see
+  [Putting missing readings last](#putting-missing-readings-last).
 - If `before` fails, say to cancel a sort, `sort` fails with it. Every item is still there, in some
   order. Stet's own `sort_with` differs here, as it leaves the items as they were.
 
@@ -102,6 +103,31 @@ the largest first, compare with `>`, since reversing the result would turn its t
 - If `before` is inconsistent, the order means nothing, but the same answers give the same order,
   every item is still there, and the cost is still order n log n.
 - Nothing is allocated.
+
+### Putting missing readings last
+
+If any float is a NaN, `<` is inconsistent, and even the other floats may come out in the wrong
+order. This comparison is sound, and puts each NaN last.
+
+```stet
+import local/pdqsort
+
+fn missing_last(a: F64, b: F64) -> Bool { a < b or (b.is_nan() and not a.is_nan()) }
+
+fn main() {
+  missing = 0.0 / 0.0
+  var readings = [2.0, missing, 1.0, missing, 0.5], others = copy readings
+
+  pdqsort.sort(edit readings, missing_last)
+  Console.print("{readings}")  // [0.5, 1, 2, NaN, NaN]
+
+  var room = List.filled(pdqsort.room_needed(others.size), 0)
+  pdqsort.sort_stable(edit others, edit room, missing_last)
+  Console.print("{others}")  // The same
+}
+```
+
+For the largest first, with the missing ones still last, change only the `<` to `>`.
 
 ### Following a highlighted row
 

@@ -1,19 +1,27 @@
 #!/bin/sh
-# Runs README.md's example of following a highlighted row, as a user's program.
+# Runs README.md's examples of missing readings and of a highlighted row, as a user's programs.
 set -eu
 
+readme=$PWD/README.md
 work=$(mktemp -d)
 trap 'rm -rf "$work"' EXIT
 cp programs/package.stet "$work"
 programs/update.sh "$work"
-
-awk '
-  /^### Following a highlighted row/ { is_found = 1 }
-  is_inside && /^```/ { exit }
-  is_inside { print }
-  is_found && /^```stet/ { is_inside = 1 }
-' README.md > "$work/example.stet"
-
 cd "$work"
-stet run example.stet > printed
-printf 'row 3\nrow 5\n' | diff - printed
+
+# check HEADING LINE… runs the example under that heading, and expects it to print those lines.
+check() {
+  awk -v heading="### $1" '
+    $0 == heading { is_found = 1 }
+    is_inside && /^```/ { exit }
+    is_inside { print }
+    is_found && /^```stet/ { is_inside = 1 }
+  ' "$readme" > example.stet
+
+  shift
+  stet run example.stet > printed
+  printf '%s\n' "$@" | diff - printed
+}
+
+check 'Putting missing readings last' '[0.5, 1, 2, NaN, NaN]' '[0.5, 1, 2, NaN, NaN]'
+check 'Following a highlighted row' 'row 3' 'row 5'
