@@ -1,10 +1,10 @@
 # Notes
 
 ## Open questions about the spec
-- **Where are the entries after a listener fails?** The ticket has the listener told "once the
-  entries are sorted", which could leave them sorted, with some moves never reported. But a failed
-  `sort_stable` has always left every entry where it was (rule 8), and the ticket doesn't lift that.
-  So the rule is kept: no entry has moved, and the reports made before the failure are void.
+- **Does a program that says `must terminate` or `must not panic` count as having no claims?** It's
+  taken not to, for rule 11, since either line asks for a proof about all of the package's code.
+  Stet doesn't accept the package's proofs for those lines, so such a program can't be released,
+  except that `must terminate` works with `sort_stable`.
 
 ## Rules that must always hold
 These are for both `sort` and `sort_stable`, unless they name one.
@@ -24,14 +24,14 @@ These are for both `sort` and `sort_stable`, unless they name one.
 5. A sort allocates nothing, and finishes on a thread with just the stack that README.md gives for
    it. `sort` needs no other memory. `sort_stable` is lent a room, and needs at most 16 bytes of it
    for each entry, however large the entries are.
-6. A million logbook entries are reordered in a fraction of a second, even by hostile keys if those
-   are numbers. Hostile keys that are text, or that the caller looks up elsewhere, need only cost
-   order n log n.
+6. In a native build, a million logbook entries are reordered in a fraction of a second, even by
+   hostile keys if those are numbers. Hostile keys that are text, or that the caller looks up
+   elsewhere, need only cost order n log n.
 7. The same input always gives the same result, whatever the room held and however large it is.
 8. A `sort_stable` that's cancelled or refused leaves every entry where it was. It stops at the
    first failure of its comparison or its listener, and fails with that. With too little room, it's
    refused before it compares anything, even if the entries are in order, and its failure says how
-   much was needed.
+   much was needed. Any reports that a listener had before it failed are void.
 9. When a `sort_stable` succeeds, its listener's reports say exactly where every entry went, even if
    the comparison is inconsistent. Each entry whose row changed is reported once, with its old row
    and its new one, in rising order of the new rows. No other entry is. Nothing is reported if the

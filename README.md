@@ -190,6 +190,22 @@ one, in rising order of the new rows. Rows count from 0, at the start of the sli
   allocates nothing. Noting the new row of each of a million entries adds under 10 ms. If you give
   no listener, an optimized build has no code for one.
 
+### What your release has to prove
+
+Nothing of this package's, if your program has no claims, whatever its items and comparison are. A
+small program is released in 10 to 15 seconds. The release makes a brief search for guards that it
+can remove, and keeps the rest. `must only panic explicitly` is fine too.
+
+That changes if you ask for a proof that needs this package's claims:
+
+- **A claim of your own can rest on them,** as in programs/claims.stet. Your release then repeats
+  the package's proofs for your item's type, which takes a minute or more. That's been seen to pass
+  for Ints and for a record of a text and an Int, and to fail in `sort` for bare texts and for a
+  record with a float. Where it fails, make yours a `tested claim`.
+- **`must not panic` can't be used with this package, nor `must terminate` with `sort`,** as Stet
+  doesn't accept these proofs for its guards, loops and recursion there. A release refuses such a
+  program.
+
 ## The demo
 
 It makes up a million flights, and clicks the headings that you name, or else each in turn. It uses
@@ -210,7 +226,7 @@ uses the package as it is now.
 | When | `sort` | In src/ |
 |-|-|-|
 | A range has up to 16 items | Uses an insertion sort that doesn't branch on comparisons | insertion.stet |
-| A range looks sorted, either way | Finishes it in one pass, and takes out any strays: up to about 7% of it, or 1% if they're all at the front | presorted.stet |
+| A range looks sorted, either way | Finishes it in one pass, and takes out any strays: up to about 7% of it, or 6% if they're all at the front | presorted.stet |
 | There were strays | Sorts them, and merges them back in groups | merge.stet |
 | A range has 65,536 items or more | Splits it around up to 1,023 pivots at once, so that it's fetched from memory less often | buckets.stet, splitters.stet, blocks.stet |
 | Most items tie with those pivots | Sets all their ties aside in that one split | buckets.stet |
@@ -228,6 +244,7 @@ last comparison and report, which is why a failure has nothing to undo.
 | A range has up to 16 items | Uses an insertion sort | stable.stet |
 | At least its first half is in order, either way | Keeps that part or turns it around, but not its ties, then sorts the rest and merges it in | runs.stet |
 | It isn't | Splits it around a pivot, keeping each side's order | stable.stet |
+| It needs that pivot | Takes the median of about log2 n items, a prime number of rows apart, so that they don't keep time with a rotation | stable.stet |
 | Under an eighth comes before the pivot | Sets aside all the items with the pivot's key | stable.stet |
 | A range has been split about log2 n times, counting a lopsided split as two | Falls back on merging halves | stable.stet, runs.stet |
 | The positions are in order | Tells the listener of each one that has changed | reports.stet |
@@ -236,6 +253,9 @@ last comparison and report, which is why a failure has nothing to undo.
 ## Speed
 
 These are milliseconds for a million items, on one core of a 2 GHz Xeon. A logbook entry is 88 bytes.
+
+The times, and the promise of a fraction of a second, are for native builds only. In a JavaScript
+build, a click on a million entries can take seconds.
 
 ### `sort`
 
@@ -345,15 +365,12 @@ Where the proofs stop:
 - A sort panics if too little stack is left. How much is enough is only tested.
 - They say nothing of how long a sort takes.
 - They're done once, with Int standing for the item's type, and take the claims of std and `random`
-  as given. Your build doesn't repeat them. It makes only a brief search, so `stet add` tells of 62
-  unproved guards and 2 loops that may not end. Those guards stay in your program, but the proof
-  that a sort ends and doesn't panic covers them all, and the loops.
-- A claim of your own can rest on these, as in programs/claims.stet, but not on the three about
-  reports. So you can test that your highlight follows its item, but can't prove it from them. Your
-  `stet prove` repeats the proofs for your item's type, which takes a minute or two. slow/claims.sh
-  checks that it can.
-- A program that says `must not panic` can't use this package, as Stet doesn't accept these proofs
-  for its guards and its recursion there. `must only panic explicitly` is fine.
+  as given. `stet add` makes only a brief search, so it tells of 61 unproved guards and 2 loops that
+  may not end. Those guards stay in your program, but the proof that a sort ends and doesn't panic
+  covers them all, and the loops.
+- A claim of your own can't rest on the three about reports. So you can test that your highlight
+  follows its item, but can't prove it from them. slow/claims.sh checks that a claim can rest on the
+  others. [What your release has to prove](#what-your-release-has-to-prove) has the limits of that.
 
 The compiler checks that both sorts allocate nothing, and that they use no clock, outside randomness
 or other port.
@@ -370,6 +387,9 @@ These are tested for `sort`:
   stray anywhere. Eight different values take about five at most. Keys from an adversary that
   watches the sort stay under 3 n log2 n, or 4 if it uses ties, and inconsistent comparisons under
   4 n log2 n. Those limits are for the attacks that are tried, and another might cost more.
+- **Up to 6% of late entries in a million keys take at most five comparisons a key**
+  (test/late_entries.sh), whether the rest rise or fall. That's tried with nine kinds of late
+  entries, one of them hostile, after seven kinds of sorted keys.
 - **All of the work is limited, swaps included** (test/work.sh). At 32,768 keys and at a million,
   it's held to a multiple of n for sorted keys, few values and strays, and of n log2 n for other
   patterns, hostile keys and lies.
@@ -401,8 +421,14 @@ And these for `sort_stable`:
 
 And these for both:
 
-- **A thread with just the stack in the first table is enough** (test/threads.sh), for every pattern,
-  hostile keys and lies. That's tried from C on x86-64, with up to a million items of 8 and 88 bytes,
-  and 70,000 of 512 bytes and of 4 KB. test/stack.sh also limits the part of it that a sort writes.
+- **A program with no claims is released without any of the package's proofs** (test/release.sh).
+  That's tried with texts, floats, row numbers, and awkward items and comparisons.
+- **Up to twenty values in rotation take at most ten comparisons an item** (test/few_values.sh).
+  That's tried at every size from 1,000 to 2,499 and at others up to a million, with an adversary
+  choosing the rotation's order.
+- **A thread with just the stack in the first table is enough** (test/threads.sh), for every
+  pattern, hostile keys and lies. That's tried from C on x86-64, with up to a million items of 8 and
+  88 bytes, and 70,000 of 512 bytes and of 4 KB. test/stack.sh also limits the part of it that a
+  sort writes.
 
 The times above are measured by hand, and no test depends on the clock.
