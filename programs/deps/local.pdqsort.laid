@@ -1,1 +1,1 @@
-1dbfed236b3c4c92dcded033cd4d61ae781effbc1ff4faa5d9e47c97b9902c8061f5fe8cdc7eba94a0a24ba993e4981e
+4136c7d9851cb326a41f4b3aefc45e28d68d3b85656155e0752df0223685160c8ccd3022e5e2a07b41169b4fdbd1a201

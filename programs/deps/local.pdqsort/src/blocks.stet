@@ -62,6 +62,7 @@ fn Blocks.deal<T: Any, E>(
   // The next place in each bucket's open block. The blocks so far end at `opened`.
   var heads: [Size; max_buckets] = [0; max_buckets], opened = count * size
   for bucket in 0..count {
+    // The buckets start with a block each, in their own order.
     invariant every b in 0..max_buckets {
       heads[b] == if b < bucket { b * size } else { 0 }
     }
@@ -73,6 +74,7 @@ fn Blocks.deal<T: Any, E>(
   skipped = if ties_only { 0 } else { -1 }
   var buckets = [0; batch_size]
   for start in count * size..=items.size - batch_size by batch_size {
+    // No batch loses an item, even if its comparisons fail.
     invariant is_permutation(items, old items)
 
     note_buckets(items[start..start + batch_size], pivots, ties_only, edit buckets, before)
