@@ -1,6 +1,7 @@
 // With a sound comparison, the keys come out as the slow sort gives them.
 import pdqsort
 import ./model { by_key, is_sorted_from, numbered }
+import ./rooms { room_for }
 import ./shapes { Shape }
 
 fn sorts_correctly(keys: [Int]) -> Bool {
@@ -76,4 +77,19 @@ test "a comparison that could fail sorts the keys if it doesn't" {
   expected = keys.sorted()
   pdqsort.sort(edit keys, (a, b) => if a == 1 << 50 { fail Canceled {} } else { a < b })
   expect keys == expected
+}
+
+// This is README.md's comparison for missing readings, with its `<` changed to `>`.
+fn largest_first(a: F64, b: F64) -> Bool { a > b or (b.is_nan() and not a.is_nan()) }
+
+test "missing readings stay last when the largest come first, in both sorts" {
+  (missing, infinity) = (0.0 / 0.0, F64.infinity())
+  var plain = [2.0, missing, -infinity, missing, infinity, 0.5], stable = copy plain
+  var room = room_for(stable.size)
+  pdqsort.sort(edit plain, largest_first)
+  pdqsort.sort_stable(edit stable, edit room, largest_first)
+  for readings in [plain, stable] {
+    expect readings[..4] == [infinity, 2.0, 0.5, -infinity]
+    expect readings[4].is_nan() and readings[5].is_nan()
+  }
 }

@@ -44,6 +44,31 @@ test "entries that look alike are told apart" {
   expect reports_of(edit keys, (a, b) => a < b) == [(3, 0), (0, 1), (1, 2), (2, 3)]
 }
 
+test "the reports count from the start of the slice that's sorted" {
+  var keys = [9, 30, 10, 20, 0]
+  expect reports_of(edit keys[1..4], (a, b) => a < b) == [(1, 0), (2, 1), (0, 2)]
+  expect keys == [9, 10, 20, 30, 0]
+}
+
+test "ticks follow their flights into a copy" {
+  ticks = [true, true, false, false, false, true]
+  var flights = six_flights(), room = room_for(6), moved = copy ticks
+  pdqsort.sort_stable(edit flights, edit room, by_aircraft, (from, to) => {
+    moved[to] = ticks[from]
+  })
+
+  expect moved == [true, false, false, true, false, true]
+}
+
+test "zeros tie whatever their signs, and keep them" {
+  var readings = [0.0, -0.0, -1.0, 0.0, -0.0]
+  expect reports_of(edit readings, (a, b) => a < b) == [(2, 0), (0, 1), (1, 2)]
+
+  // `==` ignores the sign of a zero, so this compares the bits.
+  expect readings.map(x => x.bits()) == [-1.0, 0.0, -0.0, 0.0, -0.0].map(x => x.bits())
+  expect (-0.0).bits() != (0.0).bits()
+}
+
 fn reports_the_slow_sorts_moves(keys: [Int]) -> Bool {
   var items = numbered(keys)
   expected = slow_stable_sorted(items, by_key)

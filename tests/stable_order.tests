@@ -65,6 +65,13 @@ test "tied keys that fall are turned around, and their ties aren't" {
   expect items.map(item => item.id + 1) == [5, 6, 3, 4, 1, 2]
 }
 
+test "two joined logbooks are interleaved, with the first one's entry ahead in each tie" {
+  var items = numbered(List.filled_by(1_000_000, row => row % 500_000)), room = room_for(1_000_000)
+  pdqsort.sort_stable(edit items, edit room, by_key)
+  expect items.first_items(4).map(item => item.id) == [0, 500_000, 1, 500_001]
+  expect items.last_items(2).map(item => item.id) == [499_999, 999_999]
+}
+
 fn numbers(flights: [Flight]) -> List<Int> { flights.map(flight => flight.number) }
 
 test "tied flights keep their order, also when the largest come first" {

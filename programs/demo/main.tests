@@ -12,23 +12,38 @@ test "clicking a heading again turns the order around" {
   ]
 }
 
-// Runs the demo, and returns the numbers of the flights that it shows after each click.
-fn flights_shown(take clicks: List<Text>) -> List<Int> {
+// Runs the demo, which has to exit with status 0, and returns what it prints.
+fn printed_for(take clicks: List<Text>) -> Text {
   var stdout = FakeStdout.new()
   env = FakeEnv { arguments: clicks }
   code = with Env = env, Console = edit stdout { main() }
   expect code == 0
 
-  printed = stdout.out.utf8_lossy()
+  stdout.out.utf8_lossy()
+}
+
+// The numbers of the flights that are shown after each click.
+fn flights_in(printed: Str) -> List<Int> {
   printed.lines().filter_map(line => line.words().first()?.to_int())
 }
 
+test "with no arguments, each heading is clicked once, upward" {
+  set_time_limit(120s)
+  printed = printed_for([])
+  headings = ["number", "date", "aircraft", "route", "minutes", "miles", "landing"]
+  expect printed.lines().filter(line => line.contains("flights")).map(line => copy line)
+    == headings.map(heading => "1,000,000 flights by {heading}, up, in 0 ms")
+  expect flights_in(printed).chunks(rows_shown).map(shown => shown[0])
+    == [1, 1, 2, 13978, 610252, 456215, 132335]
+}
+
 test "each type's flights stay in date order, either way" {
-  expect flights_shown(["aircraft", "aircraft"]) == [2, 14, 15, 19, 21, 10, 31, 33, 34, 36]
+  expect flights_in(printed_for(["aircraft", "aircraft"]))
+    == [2, 14, 15, 19, 21, 10, 31, 33, 34, 36]
 }
 
 test "each click keeps the order of the one before among its ties" {
-  expect flights_shown(["miles", "miles", "aircraft"]) == [
+  expect flights_in(printed_for(["miles", "miles", "aircraft"])) == [
     51041, 60683, 71149, 86836, 218563,
     50154, 94718, 212615, 243210, 479920,
     95757, 250830, 437711, 471947, 591629,
