@@ -18,7 +18,7 @@ test "it finishes with as many strays as it allows, and gives up on more" {
   late = each(21, 22)
   keys = List.filled_by(256, i => i) + List.filled_by(late, i => i * 77 % 200)
   var items = numbered(keys)
-  expect max_strays(keys.size, seen: keys.size) == 42
+  expect Allowance.new(keys.size, is_direction_guessed: false).limit == 42
   expect try_finish(edit items, by_key) == (late == 21)
   expect is_sorted_from(items, keys) == (late == 21)
 }

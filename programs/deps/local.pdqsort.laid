@@ -1,1 +1,1 @@
-4136c7d9851cb326a41f4b3aefc45e28d68d3b85656155e0752df0223685160c8ccd3022e5e2a07b41169b4fdbd1a201
+bc02df532f102de90d2daee5578fb557ba11dfd47d5c16bdf3586d90c24e970d7124e081be0c45056b24c8b724ee499a

@@ -2,13 +2,15 @@
 // strays.
 //
 // Splitting doesn't get rid of strays, since each one that crosses the pivot changes places with an
-// item that was in order. So we take them out, sort them, and merge them back in.
+// item that was in order. So we take them out, sort them, and merge them back in. strays.stet says
+// how many are too many.
 
 part proofs/presorted
 
 import ./merge
 import ./order { is_sound }
 import ./quicksort
+import ./strays { Allowance }
 
 const sample_size = 8
 
@@ -20,10 +22,6 @@ const streams = 8
 const stream_size = 1024
 const window = streams * stream_size
 const long_run = 4 * window
-
-// How many strays a range may have among the first `seen` of its items, before it needs more signs
-// of order. The limit starts low, so that little time goes on a range that only looked sorted.
-pub fn max_strays(size: Size, seen: Size) -> Int { 4 + size / 64 + seen / 8 }
 
 // Sorts the items and returns true, or else returns false after at most one pass, which may have
 // moved some.
@@ -43,11 +41,8 @@ pub fn try_finish<T: Any, E>(edit items: [T], before: fn(T, T) -> Bool fails E) 
   is_falling = may_fall and (not may_rise or ends_fall(items, before))
   checked = if is_falling { reverse_and_check(edit items, before) } else { 0 }
 
-  // Late entries can mislead the ends' vote. The eighth that's outside the sample then goes the
-  // wrong way, and each item there can make two strays.
-  size = items.size
-  limit = if may_rise and may_fall { 4 + size / 4 } else { max_strays(size, seen: size) }
-  kept = move_strays_to_end(edit items, checked, limit, before) else return false
+  var allowance = Allowance.new(items.size, is_direction_guessed: may_rise and may_fall)
+  kept = move_strays_to_end(edit items, checked, edit allowance, before) else return false
   quicksort.sort_without_buckets(edit items[kept..], before)
   merge.merge(edit items, kept, before)
   true
@@ -117,28 +112,27 @@ fn reverse_and_check<T: Any, E>(edit items: [T], before: fn(T, T) -> Bool fails 
   half
 }
 
-// Leaves a sorted run at the front and returns its size, or none if there are too many strays. Up
-// to `limit` are allowed if the middle is in order, wherever they are. The first and the last
-// `checked` items are known to be in order.
+// Leaves a sorted run at the front and returns its size, or none if there are too many strays. The
+// first and the last `checked` items are known to be in order.
 fn move_strays_to_end<T: Any, E>(
   edit items: [T],
   checked: Size,
-  limit: Size,
+  edit allowance: Allowance,
   before: fn(T, T) -> Bool fails E,
 ) -> Size? fails E {
-  require 2 * checked <= items.size, max_strays(items.size, items.size) <= limit
+  require 2 * checked <= items.size
   claim is_permutation(items, old items)
   spec is_ready = has_sorted_ends(old items, checked, before)
   claim if succeeds and is_ready and result is some(size) { is_run(items, 0, size, before) }
-  claim if succeeds and result is some(size) { size <= items.size <= size + limit }
+  claim if succeeds and result is some(size) { size <= items.size <= size + old allowance.limit }
   claim never panics
   claim terminates
 
   // The run is items[..kept], and the strays so far are items[kept..next].
-  var kept = checked, next = checked, has_sorted_middle = false
+  var kept = checked, next = checked
   while next < items.size {
     invariant is_permutation(items, old items)
-    invariant 0 <= kept <= next <= items.size, next - kept <= limit
+    invariant 0 <= kept <= next <= items.size, next - kept <= allowance.limit
     invariant every k in next..items.size { identical(items[k], (old items)[k]) }
 
     // Taking out a stray shortens the run, and what joins it is in order.
@@ -148,12 +142,7 @@ fn move_strays_to_end<T: Any, E>(
     if kept > 0 and before(items[next], items[kept - 1]) {
       // We can't tell which of the two is out of place, so both count as strays.
       (kept, next) = (kept - 1, next + 1)
-      if next - kept > max_strays(items.size, next) {
-        // They may all be at the front, as late entries are once a falling range has been reversed.
-        has_sorted_middle = has_sorted_middle or middle_looks_sorted(items, before)
-        if not has_sorted_middle or next - kept > limit { return none }
-      }
-
+      if not allowance.covers(items, count: next - kept, seen: next, before) { return none }
       continue
     }
 
@@ -178,18 +167,6 @@ fn move_strays_to_end<T: Any, E>(
   }
 
   kept
-}
-
-// Samples the third quarter at gaps that grow, so that disorder shows whether it's fine or coarse.
-fn middle_looks_sorted<T: Any, E>(items: [T], before: fn(T, T) -> Bool fails E) -> Bool fails E {
-  quarter = items[items.size / 2..][..items.size / 4]
-  var last = 0, at = 1
-  while at < quarter.size {
-    if before(quarter[at], quarter[last]) { return false }
-    (last, at) = (at, at + 1 + at / 4)
-  }
-
-  true
 }
 
 // Returns how many items at the front are in order.

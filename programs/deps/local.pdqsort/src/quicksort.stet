@@ -9,6 +9,7 @@ import ./order { is_same_except, is_sound }
 import ./partition { Split, partition }
 import ./pivot
 import ./presorted
+import ./strays
 
 // A shorter range has too few items for even two buckets.
 const min_bucket_threshold = 2 * buckets.items_per_bucket
@@ -121,8 +122,7 @@ fn sort_range<T: Any, E>(edit items: [T], whole: Range, before: fn(T, T) -> Bool
     middle = start + split.boundary
     is_lopsided = min(middle - start, end - middle - 1) < range.size() / 8
     chances = range.chances - Int(is_lopsided)
-    is_quiet = 2 * split.crossings < presorted.max_strays(range.size(), seen: 0)
-    may_be_sorted = is_quiet and not is_lopsided
+    may_be_sorted = strays.are_few_after_split(range.size(), split.crossings) and not is_lopsided
     left = Range { ..range, end: middle, chances, may_be_sorted }
     right = Range { ..range, start: middle + 1, chances, follows_pivot: true, may_be_sorted }
 
