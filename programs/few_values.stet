@@ -2,13 +2,11 @@
 //
 // A pivot's sample can fall in step with a rotation at just a few sizes, so no one size shows much.
 import random
-import local/pdqsort
 import /tests/adversary
+import /tests/counting { check_passes, plain_passes, stable_passes }
 
 const most_values = 20
-const max_passes = 10
-
-data TooSlow { what: Text }
+const max_passes = 10.0
 
 fn main() {
   var rng = random.new(1)
@@ -41,21 +39,6 @@ fn rotation(size: Size, values: Size, stint: Size, edit rng: random.Rng) -> List
 }
 
 fn check(name: Str, keys: [Int]) {
-  var items = copy keys, stable = 0, room = List.filled(pdqsort.room_needed(keys.size), -1)
-  pdqsort.sort_stable(edit items, edit room, (a, b) => {
-    stable += 1
-    a < b
-  })
-
-  var others = copy keys, plain = 0
-  pdqsort.sort(edit others, (a, b) => {
-    plain += 1
-    a < b
-  })
-
-  if max(stable, plain) > max_passes * keys.size {
-    fail TooSlow {
-      what: "{name} in {keys.size} keys took {stable} comparisons stably, and {plain} plainly",
-    }
-  }
+  check_passes("a stable sort of {name} in {keys.size} keys", stable_passes(keys), max_passes)
+  check_passes("a plain sort of {name} in {keys.size} keys", plain_passes(keys), max_passes)
 }

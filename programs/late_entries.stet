@@ -1,12 +1,10 @@
 // Sorts a million keys that are in order, either way, but for up to 6% of late entries at the end.
 import random
-import local/pdqsort
 import /tests/adversary
+import /tests/counting { check_passes, plain_passes }
 
 const size = 1_000_000
-const max_passes = 5
-
-data TooSlow { what: Text }
+const max_passes = 5.0
 
 // The keys that are in order. The last four mostly tie, so little shows which way they go.
 type Rest = all_different | days | six_values | mostly_high | mostly_middle | just_ends | all_equal
@@ -64,14 +62,5 @@ fn main() {
 }
 
 fn check(name: Str, rest: [Int], late: Late) {
-  var keys = rest.list() + late.keys(rest), comparisons = 0
-  pdqsort.sort(edit keys, (a, b) => {
-    comparisons += 1
-    a < b
-  })
-
-  if not keys.is_sorted() { panic("the keys came out wrong") }
-  if comparisons > max_passes * size {
-    fail TooSlow { what: "{name} took {comparisons} comparisons" }
-  }
+  check_passes(name, plain_passes(rest.list() + late.keys(rest)), max_passes)
 }

@@ -7,6 +7,7 @@ import local/pdqsort
 import /demo/columns { Column }
 import /demo/logbook { Entry }
 import /tests/adversary
+import /tests/counting { check_passes, plain_comparisons, plain_passes, stable_passes }
 import /tests/shapes { Shape }
 
 const size = 1_000_000
@@ -29,29 +30,48 @@ table max_stable_passes(shape: Shape) -> F64 {
 }
 
 fn main() {
-  for shape in Shape.all { check_keys("{shape}", shape.keys(size), max_passes(shape)) }
+  for shape in Shape.all {
+    check_passes("{shape}", plain_passes(shape.keys(size)), max_passes(shape))
+  }
 
   // The lower limit shows that the attack worked, and so that the sort reached heapsort.
   hostile = adversary.hostile_keys(size)
-  check_keys("hostile", hostile, 3.0 * F64(log2_size), least: 2.0 * F64(log2_size))
+  check_passes("hostile", plain_passes(hostile), 3.0 * F64(log2_size), least: 2.0 * F64(log2_size))
 
   // How many chances the splits into buckets leave over depends on the size.
   for log2 in 16..=21 {
-    check_keys("2^{log2} hostile", adversary.hostile_keys(1 << log2), 3.0 * F64(log2))
+    check_passes(
+      "2^{log2} hostile",
+      plain_passes(adversary.hostile_keys(1 << log2)),
+      3.0 * F64(log2),
+    )
   }
 
   // Ties in the sample pass for common keys, and the rest are then sorted with fresh chances.
   tied = adversary.hostile_keys(size, ties: 16)
-  check_keys("tied hostile", tied, 4.0 * F64(log2_size), least: 2.0 * F64(log2_size))
+  check_passes(
+    "tied hostile",
+    plain_passes(tied),
+    4.0 * F64(log2_size),
+    least: 2.0 * F64(log2_size),
+  )
 
   // These are on both sides of the most keys that one split into buckets can set aside.
   for count in [100, 1023, 1200, 3000] {
-    check_keys("{count} values", Shape.shuffled.keys(size).map(key => key % count), 16.0)
+    check_passes(
+      "{count} values",
+      plain_passes(Shape.shuffled.keys(size).map(key => key % count)),
+      16.0,
+    )
   }
 
   // Blocks grow with the range, and these sizes are on both sides of a step.
   for count in [1_048_575, 1_048_576, 3_000_000] {
-    check_keys("{count} shuffled", Shape.shuffled.keys(count), 1.3 * F64(log2_size + 2))
+    check_passes(
+      "{count} shuffled",
+      plain_passes(Shape.shuffled.keys(count)),
+      1.3 * F64(log2_size + 2),
+    )
   }
 
   for chance in [0.001, 0.5, 1.0] { check_lies(chance) }
@@ -61,61 +81,35 @@ fn main() {
 
 fn check_stable_sort() {
   for shape in Shape.all {
-    check_stable("{shape}", shape.keys(size), max_stable_passes(shape))
+    check_passes("stable, {shape}", stable_passes(shape.keys(size)), max_stable_passes(shape))
   }
 
-  check_stable("3000000 shuffled", Shape.shuffled.keys(3 * size), 1.3 * F64(log2_size + 2))
+  check_passes(
+    "stable, 3000000 shuffled",
+    stable_passes(Shape.shuffled.keys(3 * size)),
+    1.3 * F64(log2_size + 2),
+  )
 
   // The lower limit shows that the attack worked, and so that the sort reached its merging.
   for ties in [1, 4] {
     hostile = adversary.hostile_to_stable(size, ties)
-    check_stable("hostile", hostile, 2.0 * F64(log2_size), least: 1.5 * F64(log2_size))
+    check_passes(
+      "stable, hostile",
+      stable_passes(hostile),
+      2.0 * F64(log2_size),
+      least: 1.5 * F64(log2_size),
+    )
   }
 
   check_stable_logbook()
   check_reports()
 }
 
-fn check_keys(name: Str, take keys: List<Int>, limit: F64, least: F64 = 0.0) {
-  expected = keys.sorted()
-  var comparisons = 0
-  pdqsort.sort(edit keys, (a, b) => {
-    comparisons += 1
-    a < b
-  })
-
-  if keys != expected { fail Wrong { what: "{name} keys came out wrong" } }
-  check_passes(name, F64(comparisons) / F64(keys.size), limit, least)
-}
-
-fn check_stable(name: Str, keys: [Int], limit: F64, least: F64 = 0.0) {
-  var items = List.filled_by(keys.size, at => (keys[at], at)), comparisons = 0
-  var room = List.filled(pdqsort.room_needed(keys.size), -1)
-  expected = items.sorted()
-  pdqsort.sort_stable(edit items, edit room, (a, b) => {
-    comparisons += 1
-    a.0 < b.0
-  })
-
-  if items != expected { fail Wrong { what: "stable, {name} keys came out wrong" } }
-  check_passes("stable, {name}", F64(comparisons) / F64(keys.size), limit, least)
-}
-
-fn check_passes(name: Str, passes: F64, limit: F64, least: F64) {
-  Console.print("{name}: {passes.to_fixed(2)} comparisons for each key")
-  if passes > limit { fail Wrong { what: "{name} keys took too many comparisons" } }
-  if passes < least { fail Wrong { what: "{name} keys were too easy" } }
-}
-
 // The comparison says "before" with this chance, whatever the keys are.
 fn check_lies(chance: F64) {
-  var keys = Shape.shuffled.keys(size), rng = random.new(1), comparisons = 0
+  var keys = Shape.shuffled.keys(size), rng = random.new(1)
   expected = keys.sorted()
-  pdqsort.sort(edit keys, (a, b) => {
-    comparisons += 1
-    rng.chance(chance) or a < b
-  })
-
+  comparisons = plain_comparisons(edit keys, (a, b) => rng.chance(chance) or a < b)
   if keys.sorted() != expected { fail Wrong { what: "lies lost a key" } }
   if comparisons > 4 * size * log2_size { fail Wrong { what: "lies took too many comparisons" } }
 }

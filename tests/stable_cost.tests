@@ -1,47 +1,28 @@
 // The stable sort's cost, counted in comparisons so that it's the same on every machine.
-import pdqsort
 import ./adversary
-import ./model { Item, numbered }
-import ./rooms { room_for }
+import ./counting { stable_passes, stable_passes_over }
+import ./model { numbered }
 import ./shapes { Shape }
 
 const log2_size = 13
 const size = 1 << log2_size
 
-// Sorts the items, checks the result, and returns the number of comparisons for each.
-fn cost_to_sort(edit items: List<Item>) -> F64 {
-  expected = items.sorted_by(item => (item.key, item.id))
-  var comparisons = 0, room = room_for(items.size)
-  pdqsort.sort_stable(edit items, edit room, (a, b) => {
-    comparisons += 1
-    a.key < b.key
-  })
-
-  expect items == expected
-  F64(comparisons) / F64(items.size)
-}
-
-fn cost_per_key(keys: [Int]) -> F64 {
-  var items = numbered(keys)
-  cost_to_sort(edit items)
-}
-
 test "keys in order take one pass" (shape: Shape, count: u8) {
-  expect cost_per_key(shape.keys(Int(count) + 1).sorted()) <= 1.0
-  expect cost_per_key(shape.keys(size).sorted()) <= 1.0
+  expect stable_passes(shape.keys(Int(count) + 1).sorted()) <= 1.0
+  expect stable_passes(shape.keys(size).sorted()) <= 1.0
 }
 
 test "keys in the opposite order take two passes, wherever their ties are" (
   shape: Shape,
   seed: u32,
 ) {
-  expect cost_per_key(shape.keys(size, seed).sorted().reversed()) <= 2.0
+  expect stable_passes(shape.keys(size, seed).sorted().reversed()) <= 2.0
 }
 
 test "a million falling dates, 137 to a day, take little over one pass, and then one" {
   var items = numbered(List.filled_by(1_000_000, i => -(i / 137)))
-  expect cost_to_sort(edit items) <= 1.01
-  expect cost_to_sort(edit items) <= 1.0
+  expect stable_passes_over(edit items) <= 1.01
+  expect stable_passes_over(edit items) <= 1.0
 }
 
 test "a few late entries after keys in order, either way, take one more pass" {
@@ -50,17 +31,17 @@ test "a few late entries after keys in order, either way, take one more pass" {
   ties = each(1, 137)
   late = Shape.shuffled.keys(each(1, 10)).map(key => key % count)
   keys = List.filled_by(count, i => i) + late
-  expect cost_per_key(keys.map(key => direction * key / ties)) <= passes + 0.05
+  expect stable_passes(keys.map(key => direction * key / ties)) <= passes + 0.05
 }
 
 test "a million entries of six types take a few passes" {
-  expect cost_per_key(Shape.shuffled.keys(1_000_000).map(key => key % 6)) <= 5.0
+  expect stable_passes(Shape.shuffled.keys(1_000_000).map(key => key % 6)) <= 5.0
 }
 
 test "a few different values take a few passes, however many items there are" (seed: u32) {
   for count in [size / 4, size * 4] {
-    expect cost_per_key(Shape.two_values.keys(count, seed)) <= 3.2
-    expect cost_per_key(Shape.eight_values.keys(count, seed)) <= 6.0
+    expect stable_passes(Shape.two_values.keys(count, seed)) <= 3.2
+    expect stable_passes(Shape.eight_values.keys(count, seed)) <= 6.0
   }
 }
 
@@ -69,14 +50,14 @@ test "a few values take a few passes, however they're spread" {
   in_blocks = List.filled_by(size, i => i / 100 % 6)
   ever_rarer = Shape.shuffled.keys(size).map(key => (key % 4096).bit_width() / 2)
   direction = each(1, -1)
-  expect cost_per_key(each(cycling, in_blocks, ever_rarer).map(key => direction * key)) <= 6.0
+  expect stable_passes(each(cycling, in_blocks, ever_rarer).map(key => direction * key)) <= 6.0
 }
 
 test "twenty routes in rotation take a few passes" {
   var items = numbered(List.filled_by(999_600, row => row % 20))
-  expect cost_to_sort(edit items) <= 10.0
+  expect stable_passes_over(edit items) <= 10.0
   expect [0, 1, 2, 49_980, 999_599].map(row => items[row].id) == [0, 20, 40, 1, 999_599]
-  expect cost_per_key(List.filled_by(31_807, row => row % 20)) <= 10.0
+  expect stable_passes(List.filled_by(31_807, row => row % 20)) <= 10.0
 }
 
 // Six rare values are wherever the first pivots come from, and the rest are two common ones.
@@ -85,16 +66,16 @@ test "eight values take a few passes even if the pivots are as bad as can be" {
   (hostile, common) =
     (adversary.hostile_to_stable(count, ties: each(16, 21, 22, 23)), Shape.two_values.keys(count))
   keys = List.filled_by(count, i => if hostile[i] < 6 { hostile[i] } else { 6 + common[i] })
-  expect cost_per_key(keys) <= 16.0
+  expect stable_passes(keys) <= 16.0
 }
 
 test "keys that are built to defeat the stable sort take under 2 n log2 n comparisons" {
   keys = adversary.hostile_to_stable(size, ties: each(1, 16))
 
   // The lower limit shows that the attack worked, and so that this test reaches the merging.
-  expect 1.5 * F64(log2_size) <= cost_per_key(keys) <= 2.0 * F64(log2_size)
+  expect 1.5 * F64(log2_size) <= stable_passes(keys) <= 2.0 * F64(log2_size)
 }
 
 test "no shape takes much over n log2 n comparisons" {
-  expect cost_per_key(each(Shape.all).keys(size)) <= 1.4 * F64(log2_size)
+  expect stable_passes(each(Shape.all).keys(size)) <= 1.4 * F64(log2_size)
 }
