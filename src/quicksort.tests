@@ -1,4 +1,5 @@
 import random
+import /tests/canceling { expect_canceled }
 import /tests/model { by_key, has_same_items, numbered }
 import /tests/shapes { Shape }
 
@@ -35,17 +36,17 @@ test "lies lose no item in the buckets, and take under 4 n log2 n comparisons" {
   expect has_same_items(items, keys) and calls <= 4 * 4096 * 12
 }
 
-data Canceled {}
-
 test "a failure at any stage of a split into buckets loses no item" {
   keys = each(Shape.shuffled, :two_values).keys(2048)
-  for limit in 0..5000 by 97 {
-    var items = numbered(keys), calls = 0
-    expect sort_range(edit items, split_into_buckets(keys.size), (a, b) => {
-      if calls == limit { fail Canceled {} }
-      calls += 1
-      a.key < b.key
-    }) fails Canceled {}
+  for after in 0..5000 by 97 {
+    var items = numbered(keys)
+    expect_canceled(after, (edit canceler) => {
+      sort_range(
+        edit items,
+        split_into_buckets(keys.size),
+        (a, b) => canceler.pass_on(by_key(a, b)),
+      )
+    })
 
     expect has_same_items(items, keys)
   }

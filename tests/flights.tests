@@ -7,3 +7,5 @@ pub fn six_flights() -> List<Flight> {
   minutes = [90, 60, 30, 60, 45, 30]
   List.filled_by(6, i => Flight { number: i + 1, aircraft: aircraft[i], minutes: minutes[i] })
 }
+
+pub fn by_aircraft(a: Flight, b: Flight) -> Bool { a.aircraft < b.aircraft }

@@ -1,5 +1,6 @@
 // With a sound comparison, the keys come out as the slow sort gives them.
 import pdqsort
+import ./canceling { Canceled }
 import ./model { by_key, is_sorted_from, numbered }
 import ./rooms { room_for }
 import ./shapes { Shape }
@@ -69,8 +70,6 @@ test "row numbers are sorted by what they look up" {
   pdqsort.sort(edit rows, (a, b) => keys[a] < keys[b])
   expect rows.map(row => keys[row]) == keys.sorted()
 }
-
-data Canceled {}
 
 test "a comparison that could fail sorts the keys if it doesn't" {
   var keys = each(Shape.all).keys(each(700, 66_000))

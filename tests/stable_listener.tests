@@ -1,8 +1,12 @@
-// What the stable sort tells its listener. inconsistent.tests has the mistaken comparisons.
+// What the stable sort tells its listener.
 import pdqsort { NotEnoughRoom }
+import random
 import sim
-import ./flights { Flight, six_flights }
-import ./model { by_key, moves_of, numbered, slow_stable_sorted }
+import ./canceling { Canceled, expect_canceled }
+import ./counting { stable_comparisons }
+import ./flights { Flight, by_aircraft, six_flights }
+import ./mistakes { Mistake, SmallSize }
+import ./model { by_key, moves_of, numbered, replayed, slow_stable_sorted }
 import ./rooms { drawn_room_for, room_for }
 import ./shapes { Shape }
 
@@ -12,8 +16,6 @@ fn reports_of<T: Any>(edit items: [T], before: fn(T, T) -> Bool) -> List<(Int, I
   pdqsort.sort_stable(edit items, edit room, before, (from, to) => reports.push((from, to)))
   reports
 }
-
-fn by_aircraft(a: Flight, b: Flight) -> Bool { a.aircraft < b.aircraft }
 
 test "each flight that changes row is reported, in the order of the new rows" {
   var flights = six_flights()
@@ -100,27 +102,63 @@ test "a late entry among a million is reported with just those that it passes" {
     == [(999_999, 999_990)] + List.filled_by(9, i => (999_990 + i, 999_991 + i))
 }
 
-data Canceled {}
-
-test "nothing is reported if the comparison fails, even at its last call" {
-  var sorted = six_flights(), room = room_for(6), needed = 0
-  pdqsort.sort_stable(edit sorted, edit room, (a, b) => {
-    needed += 1
-    by_aircraft(a, b)
+// A sort with a listener has to report each move, and otherwise match one that has none.
+fn expect_exact_reports(keys: [Int], seed: Int, answer: fn(Int, Int, edit random.Rng) -> Bool) {
+  var unheard = numbered(keys), room = room_for(keys.size)
+  var rng = random.new(seed), asked_unheard = List<(Int, Int)>()
+  pdqsort.sort_stable(edit unheard, edit room, (a, b) => {
+    asked_unheard.push((a.id, b.id))
+    answer(a.key, b.key, edit rng)
   })
 
-  for failing in 1..=needed {
-    var flights = six_flights(), calls = 0, reports = 0
-    expect pdqsort.sort_stable(
-      edit flights,
-      edit room,
-      (a, b) => {
-        calls += 1
-        if calls == failing { fail Canceled {} }
-        by_aircraft(a, b)
-      },
-      (_, _) => { reports += 1 },
-    ) fails Canceled {}
+  var items = numbered(keys), asked = List<(Int, Int)>(), reports = List<(Int, Int)>()
+  (room, rng) = (drawn_room_for(keys.size, seed), random.new(seed))
+  pdqsort.sort_stable(
+    edit items,
+    edit room,
+    (a, b) => {
+      asked.push((a.id, b.id))
+      answer(a.key, b.key, edit rng)
+    },
+    (from, to) => reports.push((from, to)),
+  )
+
+  expect reports == moves_of(items)
+  expect replayed(numbered(keys), reports) == items
+  expect items == unheard and asked == asked_unheard
+}
+
+test "no mistake makes a report wrong, or lets a listener change the sort" (
+  mistake: Mistake,
+  shape: Shape,
+  size: SmallSize,
+  seed: u32,
+) {
+  expect_exact_reports(shape.keys(size, seed), seed, (a, b, edit rng) => {
+    mistake.answer(a, b, edit rng)
+  })
+}
+
+test "the reports alone rebuild a long logbook, with a sound comparison or a mistaken one" {
+  keys = Shape.shuffled.keys(100_000).map(key => key % 6)
+  expect_exact_reports(keys, 1, (a, b, edit _) => a < b)
+  for mistake in Mistake.all {
+    expect_exact_reports(keys, 1, (a, b, edit rng) => mistake.answer(a, b, edit rng))
+  }
+}
+
+test "nothing is reported if the comparison fails, even at its last call" {
+  var sorted = six_flights(), room = room_for(6)
+  for after in 0..stable_comparisons(edit sorted, edit room, by_aircraft) {
+    var flights = six_flights(), reports = 0
+    expect_canceled(after, (edit canceler) => {
+      pdqsort.sort_stable(
+        edit flights,
+        edit room,
+        (a, b) => canceler.pass_on(by_aircraft(a, b)),
+        (_, _) => { reports += 1 },
+      )
+    })
 
     expect reports == 0 and flights == six_flights()
   }

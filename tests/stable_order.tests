@@ -1,6 +1,7 @@
 // With a sound comparison, the stable sort gives exactly what the slow one does.
 import pdqsort
 import random
+import ./canceling { Canceled }
 import ./flights { Flight, six_flights }
 import ./model { by_key, numbered, slow_stable_sorted }
 import ./rooms { room_for }
@@ -92,27 +93,6 @@ test "a click keeps the order of the one before among its ties, whatever the roo
   expect numbers(flights) == [3, 6, 5, 2, 4, 1]
   pdqsort.sort_stable(edit flights, edit room, (a, b) => a.aircraft < b.aircraft)
   expect numbers(flights) == [5, 2, 4, 3, 6, 1]
-}
-
-data Canceled {}
-
-test "a click that's cancelled at any call leaves the flights as they were" {
-  var sorted = six_flights(), room = room_for(6), needed = 0
-  pdqsort.sort_stable(edit sorted, edit room, (a, b) => {
-    needed += 1
-    a.aircraft < b.aircraft
-  })
-
-  for failing in 1..=needed {
-    var flights = six_flights(), calls = 0
-    expect pdqsort.sort_stable(edit flights, edit room, (a, b) => {
-      calls += 1
-      if calls == failing { fail Canceled {} }
-      a.aircraft < b.aircraft
-    }) fails Canceled {}
-
-    expect calls == failing and flights == six_flights()
-  }
 }
 
 unique type Ticket { seat: Int }

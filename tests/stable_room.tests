@@ -1,6 +1,7 @@
 // The room that the stable sort is lent.
 import pdqsort { NotEnoughRoom }
 import sim
+import ./canceling { Canceled }
 import ./model { by_key, numbered, slow_stable_sorted }
 import ./rooms { room_for }
 import ./shapes { Shape }
@@ -30,8 +31,6 @@ test "too little room is refused before anything is compared or moved" {
   pdqsort.sort_stable(edit items, edit exact, by_key)
   expect items == slow_stable_sorted(numbered(keys), by_key)
 }
-
-data Canceled {}
 
 fn outcome(room_size: Size) -> Text {
   var keys = [2, 1], room = List.filled(room_size, 0)
