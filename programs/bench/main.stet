@@ -5,9 +5,9 @@ import local/pdqsort
 import /demo/logbook
 import /tests/adversary
 import /tests/shapes { Shape }
+import ./timer { in_ms, rounds, time_on_copy }
 
 const size = 1_000_000
-const rounds = 5
 
 fn main() {
   var rows: List<List<Text>> = [
@@ -36,17 +36,10 @@ fn main() {
 fn race<T: Copy + Owned>(name: Str, items: [T], before: fn(T, T) -> Bool) -> List<Text> {
   var best = [1h; 3]
   for _ in 0..rounds {
-    best[0] = min(best[0], time_to(items, (edit xs) => pdqsort.sort(edit xs, before)))
-    best[1] = min(best[1], time_to(items, (edit xs) => sorted.sort_unstable(edit xs, before)))
-    best[2] = min(best[2], time_to(items, (edit xs) => xs.sort_with(before)))
+    best[0] = min(best[0], time_on_copy(items, (edit xs) => pdqsort.sort(edit xs, before)))
+    best[1] = min(best[1], time_on_copy(items, (edit xs) => sorted.sort_unstable(edit xs, before)))
+    best[2] = min(best[2], time_on_copy(items, (edit xs) => xs.sort_with(before)))
   }
 
-  [name] + best.map(time => (1000.0 * time.float_seconds()).to_fixed(1))
-}
-
-fn time_to<T: Copy + Owned>(items: [T], sort: fn(edit [T])) -> Duration {
-  var fresh = items.list()
-  start = Clock.monotonic()
-  sort(edit fresh)
-  Clock.monotonic() - start
+  [name] + best.map(in_ms)
 }

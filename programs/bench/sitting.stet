@@ -4,9 +4,9 @@ import random
 import unicode
 import local/pdqsort
 import /demo/logbook { Entry }
+import ./timer { in_ms, rounds, time_to }
 
 const size = 1_000_000
-const rounds = 5
 
 // The least time that each click has taken.
 type Times { best: Map<Text, Duration> = Map() }
@@ -114,9 +114,7 @@ fn add_late(edit entries: List<Entry>, count: Size) {
 }
 
 fn Times.click<T>(edit self, name: Str, edit items: [T], before: fn(T, T) -> Bool) {
-  start = Clock.monotonic()
-  pdqsort.sort(edit items, before)
-  elapsed = Clock.monotonic() - start
+  elapsed = time_to(() => pdqsort.sort(edit items, before))
 
   for i in 1..items.size {
     if before(items[i], items[i - 1]) { panic("a click left the items out of order") }
@@ -125,5 +123,3 @@ fn Times.click<T>(edit self, name: Str, edit items: [T], before: fn(T, T) -> Boo
   edit best = @best.get_or_insert(name, elapsed)
   best = min(best, elapsed)
 }
-
-fn in_ms(elapsed: Duration) -> Text { (1000.0 * elapsed.float_seconds()).to_fixed(1) }

@@ -5,9 +5,9 @@ import unicode
 import local/pdqsort
 import /demo/logbook { Entry }
 import /tests/adversary
+import ./timer { in_ms, rounds, time_on_copy }
 
 const size = 1_000_000
-const rounds = 5
 
 type Table { rows: List<List<Text>>, room: List<Int> }
 
@@ -98,12 +98,6 @@ fn Table.attack<T: Copy + Owned>(
 // Each round sorts a fresh copy. The result is in milliseconds.
 fn best_time<T: Copy + Owned, E>(items: [T], sort: fn(edit [T]) fails E) -> Text fails E {
   var best = 1h
-  for _ in 0..rounds {
-    var fresh = items.list()
-    start = Clock.monotonic()
-    sort(edit fresh)
-    best = min(best, Clock.monotonic() - start)
-  }
-
-  (1000.0 * best.float_seconds()).to_fixed(1)
+  for _ in 0..rounds { best = min(best, time_on_copy(items, sort)) }
+  in_ms(best)
 }
