@@ -2,16 +2,14 @@
 # Checks the demo and the benchmarks where they stand, and runs the demo's tests.
 set -eu
 
-fresh=$(mktemp -d)
-trap 'rm -rf "$fresh"' EXIT
-cp programs/package.stet "$fresh"
-programs/update.sh "$fresh"
+. "$(dirname "$0")/../programs/scratch.sh"
+copy_programs
 for copied in package.stet deps tests; do
-  diff -rq "programs/$copied" "$fresh/$copied" || {
+  diff -rq "$package/programs/$copied" "$copied" || {
     echo "The programs' copy of the package is out of date. Run programs/update.sh."
     exit 1
   }
 done
 
-cd programs
+cd "$package/programs"
 stet test --thorough

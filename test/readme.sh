@@ -2,12 +2,8 @@
 # Runs README.md's examples of missing readings and of a highlighted row, as a user's programs.
 set -eu
 
-readme=$PWD/README.md
-work=$(mktemp -d)
-trap 'rm -rf "$work"' EXIT
-cp programs/package.stet "$work"
-programs/update.sh "$work"
-cd "$work"
+. "$(dirname "$0")/../programs/scratch.sh"
+copy_programs
 
 # check HEADING LINE… runs the example under that heading, and expects it to print those lines.
 check() {
@@ -16,7 +12,7 @@ check() {
     is_inside && /^```/ { exit }
     is_inside { print }
     is_found && /^```stet/ { is_inside = 1 }
-  ' "$readme" > example.stet
+  ' "$package/README.md" > example.stet
 
   shift
   stet run example.stet > printed

@@ -4,18 +4,16 @@
 # A proof that passes for these types could fail for another, so none of the package's may be tried.
 set -eu
 
-package=$PWD
-work=$(mktemp -d)
-trap 'rm -rf "$work"' EXIT
+. "$(dirname "$0")/../programs/scratch.sh"
 
-mkdir -p "$work/new/src"
-cp package.stet "$work/new"
-(cd "$work/new" && stet add "$package" local/pdqsort)
+mkdir -p new/src
+cp "$package/package.stet" new
+(cd new && stet add "$package" local/pdqsort)
 
 # check PROGRAM LINE… releases that program, and expects it to print those lines.
 check() {
-  cp -R "$work/new" "$work/$1"
-  cd "$work/$1"
+  cp -R "$scratch/new" "$scratch/$1"
+  cd "$scratch/$1"
   cp "$package/programs/users/$1.stet" src/main.stet
   stet release --fresh
   grep -q '^claims: [0-9]*, not proved here' out/main.report || {

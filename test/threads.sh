@@ -2,12 +2,8 @@
 # Calls each sort from C, on a thread with just the stack that README.md's first table gives for it.
 set -eu
 
-package=$PWD
-work=$(mktemp -d)
-trap 'rm -rf "$work"' EXIT
-cp programs/package.stet "$work"
-programs/update.sh "$work"
-cd "$work"
+. "$(dirname "$0")/../programs/scratch.sh"
+copy_programs
 
 set -- $(grep '^| Stack\|^| More stack' "$package/README.md" | grep -o '[0-9]\+')
 plain=$1 stable=$2 plain_items=$3 stable_items=$4
