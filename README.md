@@ -388,7 +388,7 @@ These are tested for `sort`:
   watches the sort stay under 3 n log2 n, or 4 if it uses ties, and inconsistent comparisons under
   4 n log2 n. Those limits are for the attacks that are tried, and another might cost more.
 - **Up to 6% of late entries in a million keys take at most five comparisons a key**
-  (test/late_entries.sh), whether the rest rise or fall. That's tried with nine kinds of late
+  (test/checks.sh), whether the rest rise or fall. That's tried with nine kinds of late
   entries, one of them hostile, after seven kinds of sorted keys.
 - **All of the work is limited, swaps included** (test/work.sh). At 32,768 keys and at a million,
   it's held to a multiple of n for sorted keys, few values and strays, and of n log2 n for other
@@ -423,7 +423,7 @@ And these for both:
 
 - **A program with no claims is released without any of the package's proofs** (test/release.sh).
   That's tried with texts, floats, row numbers, and awkward items and comparisons.
-- **Up to twenty values in rotation take at most ten comparisons an item** (test/few_values.sh).
+- **Up to twenty values in rotation take at most ten comparisons an item** (test/checks.sh).
   That's tried at every size from 1,000 to 2,499 and at others up to a million, with an adversary
   choosing the rotation's order.
 - **A thread with just the stack in the first table is enough** (test/threads.sh), for every

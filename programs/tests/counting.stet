@@ -1,10 +1,12 @@
 // Counts a sort's comparisons, which unlike its time are the same on every machine. A pass is one
 // comparison for each item.
 //
-// The programs have a copy of this too, so it panics where a test would `expect`.
+// programs/checks/ uses a copy of this, so it fails where a test would `expect`.
 import local/pdqsort
 import ./model { Item, by_key, numbered }
 import ./rooms { room_for }
+
+pub data Wrong { what: Text }
 
 // Sorts the items, and returns how many comparisons that took.
 pub fn plain_comparisons<T: Any>(edit items: [T], before: fn(T, T) -> Bool) -> Int {
@@ -37,7 +39,7 @@ pub fn stable_comparisons<T: Any>(
 pub fn plain_passes(keys: [Int]) -> F64 {
   var sorted = keys.list()
   comparisons = plain_comparisons(edit sorted, (a, b) => a < b)
-  if sorted != keys.sorted() { panic("`sort` gave the wrong keys") }
+  if sorted != keys.sorted() { fail Wrong { what: "`sort` gave the wrong keys" } }
   F64(comparisons) / F64(keys.size)
 }
 
@@ -51,13 +53,21 @@ pub fn stable_passes_over(edit items: List<Item>) -> F64 {
   expected = items.sorted_by(item => (item.key, item.id))
   var room = room_for(items.size)
   comparisons = stable_comparisons(edit items, edit room, by_key)
-  if items != expected { panic("`sort_stable` gave the wrong items") }
+  if items != expected { fail Wrong { what: "`sort_stable` gave the wrong items" } }
   F64(comparisons) / F64(items.size)
 }
 
-// A lower limit shows that an attack worked, and so that the sort reached its fallback.
-pub fn check_passes(name: Str, passes: F64, most: F64, least: F64 = 0.0) {
+// Sorts the keys by `plain_passes` or `stable_passes`, and limits the passes. A failure names the
+// case, which a panic in an optimized build wouldn't.
+pub fn check_passes(
+  name: Str,
+  passes_for: fn([Int]) -> F64 fails Wrong,
+  keys: [Int],
+  most: F64,
+  least: F64 = 0.0,
+) {
+  passes = passes_for(keys) catch wrong { fail Wrong { what: "{name}: {wrong.what}" } }
   if not least <= passes <= most {
-    panic("{name} took {passes} comparisons a key, which is outside {least} to {most}")
+    fail Wrong { what: "{name}: {passes} comparisons a key is outside {least} to {most}" }
   }
 }

@@ -62,5 +62,5 @@ fn main() {
 }
 
 fn check(name: Str, rest: [Int], late: Late) {
-  check_passes(name, plain_passes(rest.list() + late.keys(rest)), max_passes)
+  check_passes(name, plain_passes, rest.list() + late.keys(rest), max_passes)
 }

@@ -39,6 +39,6 @@ fn rotation(size: Size, values: Size, stint: Size, edit rng: random.Rng) -> List
 }
 
 fn check(name: Str, keys: [Int]) {
-  check_passes("a stable sort of {name} in {keys.size} keys", stable_passes(keys), max_passes)
-  check_passes("a plain sort of {name} in {keys.size} keys", plain_passes(keys), max_passes)
+  check_passes("a stable sort of {name} in {keys.size} keys", stable_passes, keys, max_passes)
+  check_passes("a plain sort of {name} in {keys.size} keys", plain_passes, keys, max_passes)
 }
