@@ -10,11 +10,9 @@ plain=$1 stable=$2 plain_items=$3 stable_items=$4
 
 # check BYTES COUNT SORT_KB SORT_STABLE_KB sorts up to COUNT entries of that many bytes.
 check() {
-  sed "s/\[Int; 10\]/[Int; $(($1 / 8 - 1))]/" "$package/programs/stack/sorts.stet" > sorts.stet
-  stet release --lib c sorts.stet -o "$1"
-  cc -O2 -iquote "$1" "$package/programs/stack/threads.c" "$1/sorts_rt.c" "$1/libsorts.a" \
-    -pthread -lm -o "$1/threads"
-  "$1/threads" "$3" "$4" "$2"
+  echo "pub const bytes = $1" > stack/entry_size.stet
+  stack/build.sh threads
+  out/threads "$@"
 }
 
 check 88 1000000 "$plain" "$stable"

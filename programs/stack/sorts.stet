@@ -1,10 +1,10 @@
-// The sorts whose stack host.c measures and threads.c limits, as a C library.
+// The sorts whose stack measure.c measures and threads.c limits, as a C library. ways.h calls them.
 import local/pdqsort
 import /tests/adversary
 import /tests/shapes { Shape }
+import ./entry_size
 
-// It's as large as a logbook's entry.
-pub data Entry { key: Int, rest: [Int; 10] }
+pub data Entry { key: Int, rest: [Int; entry_size.bytes / 8 - 1] }
 
 // Writes the nth kind of keys, and returns false if there's no such kind. The last two are
 // hostile, one to each sort.
@@ -23,20 +23,14 @@ export fn fill(edit keys: [Int], nth: Int) -> Bool {
   true
 }
 
-export fn sort_keys(edit keys: [Int]) { pdqsort.sort(edit keys, (a, b) => a < b) }
+export fn plain_keys(edit keys: [Int]) { pdqsort.sort(edit keys, (a, b) => a < b) }
 
-export fn sort_keys_stably(edit keys: [Int], edit room: [Int]) {
-  pdqsort.sort_stable(edit keys, edit room, (a, b) => a < b) catch _ {
-    panic("the host lends enough room")
-  }
-}
-
-export fn sort_entries(edit entries: [Entry]) {
+export fn plain_entries(edit entries: [Entry]) {
   pdqsort.sort(edit entries, (a, b) => a.key < b.key)
 }
 
 // Every nth answer is "before", whatever the keys are.
-export fn sort_with_lies(edit keys: [Int], nth: Int) {
+export fn plain_lying(edit keys: [Int], nth: Int) {
   var calls = 0
   pdqsort.sort(edit keys, (a, b) => {
     calls += 1
@@ -44,30 +38,37 @@ export fn sort_with_lies(edit keys: [Int], nth: Int) {
   })
 }
 
-// Every nth answer is a lie, as above, or none with 0. It returns false if the room is too small.
-export fn sort_stable(edit entries: [Entry], edit room: [Int], nth: Int) -> Bool {
-  var calls = 0
-  pdqsort.sort_stable(edit entries, edit room, (a, b) => {
-    calls += 1
-    (nth > 0 and calls % nth == 0) or a.key < b.key
-  }) catch _ {
-    return false
-  }
-
-  true
+export fn stable_keys(edit keys: [Int], edit room: [Int]) {
+  sort_stable(edit keys, edit room, (a, b) => a < b)
 }
 
-// Returns how many entries its listener was told of, or -1 if the room is too small.
-export fn sort_listening(edit entries: [Entry], edit room: [Int]) -> Int {
-  var reports = 0
-  pdqsort.sort_stable(
-    edit entries,
-    edit room,
-    (a, b) => a.key < b.key,
-    (_, _) => { reports += 1 },
-  ) catch _ {
-    return -1
-  }
+export fn stable_entries(edit entries: [Entry], edit room: [Int]) {
+  sort_stable(edit entries, edit room, (a, b) => a.key < b.key)
+}
 
+export fn stable_lying(edit entries: [Entry], edit room: [Int], nth: Int) {
+  var calls = 0
+  sort_stable(edit entries, edit room, (a, b) => {
+    calls += 1
+    calls % nth == 0 or a.key < b.key
+  })
+}
+
+// It returns how many reports there were, so that the listener isn't optimized away.
+export fn stable_listening(edit entries: [Entry], edit room: [Int]) -> Int {
+  var reports = 0
+  sort_stable(edit entries, edit room, (a, b) => a.key < b.key, (_, _) => { reports += 1 })
   reports
+}
+
+// A short room would leave nothing to measure, so it aborts the check.
+inline fn sort_stable<T>(
+  edit items: [T],
+  edit room: [Int],
+  before: fn(T, T) -> Bool,
+  on_move: fn(Int, Int) = pdqsort.ignore_move,
+) {
+  pdqsort.sort_stable(edit items, edit room, before, on_move) catch _ {
+    panic("ways.h lends enough room")
+  }
 }
