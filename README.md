@@ -225,30 +225,30 @@ uses the package as it is now.
 
 | When | `sort` | In src/ |
 |-|-|-|
-| A range has up to 16 items | Uses an insertion sort that doesn't branch on comparisons | insertion.stet |
-| A range looks sorted, either way | Finishes it in one pass, and takes out any strays: up to about 7% of it, or 6% if they're all at the front | presorted.stet |
-| There were strays | Sorts them, and merges them back in groups | merge.stet |
-| A range has 65,536 items or more | Splits it around up to 1,023 pivots at once, so that it's fetched from memory less often | buckets.stet, splitters.stet, blocks.stet |
-| Most items tie with those pivots | Sets all their ties aside in that one split | buckets.stet |
-| A shorter range needs a pivot | Takes a median of medians of about √n items | pivot.stet |
-| It splits a range in two | Notes misplaced items in blocks of 64 without branching, then swaps them | partition.stet |
-| A pivot ties with the one before | Sets aside all the items with that key | quicksort.stet |
-| A side gets under an eighth | Shuffles the items that the next pivots come from | pivot.stet |
-| That has happened log2 n times, counting a split into 2^k buckets as k | Falls back on heapsort | heapsort.stet |
+| A range has up to 16 items | Uses an insertion sort that doesn't branch on comparisons | plain/insertion.stet |
+| A range looks sorted, either way | Finishes it in one pass, and takes out any strays: up to about 7% of it, or 6% if they're all at the front | plain/presorted.stet |
+| There were strays | Sorts them, and merges them back in groups | plain/merge.stet |
+| A range has 65,536 items or more | Splits it around up to 1,023 pivots at once, so that it's fetched from memory less often | plain/buckets.stet, plain/splitters.stet, plain/blocks.stet |
+| Most items tie with those pivots | Sets all their ties aside in that one split | plain/buckets.stet |
+| A shorter range needs a pivot | Takes a median of medians of about √n items | plain/pivot.stet |
+| It splits a range in two | Notes misplaced items in blocks of 64 without branching, then swaps them | plain/partition.stet |
+| A pivot ties with the one before | Sets aside all the items with that key | plain/quicksort.stet |
+| A side gets under an eighth | Shuffles the items that the next pivots come from | plain/pivot.stet |
+| That has happened log2 n times, counting a split into 2^k buckets as k | Falls back on heapsort | plain/heapsort.stet |
 
 `sort_stable` sorts a list of the items' positions, in its room. It only moves the items after its
 last comparison and report, which is why a failure has nothing to undo.
 
 | When | `sort_stable` | In src/ |
 |-|-|-|
-| A range has up to 16 items | Uses an insertion sort | stable.stet |
-| At least its first half is in order, either way | Keeps that part or turns it around, but not its ties, then sorts the rest and merges it in | runs.stet |
-| It isn't | Splits it around a pivot, keeping each side's order | stable.stet |
-| It needs that pivot | Takes the median of about log2 n items, a prime number of rows apart, so that they don't keep time with a rotation | stable.stet |
-| Under an eighth comes before the pivot | Sets aside all the items with the pivot's key | stable.stet |
-| A range has been split about log2 n times, counting a lopsided split as two | Falls back on merging halves | stable.stet, runs.stet |
-| The positions are in order | Tells the listener of each one that has changed | reports.stet |
-| It has been told | Moves the items, with at most one swap for each | arrange.stet |
+| A range has up to 16 items | Uses an insertion sort | stable/stable.stet |
+| At least its first half is in order, either way | Keeps that part or turns it around, but not its ties, then sorts the rest and merges it in | stable/runs.stet |
+| It isn't | Splits it around a pivot, keeping each side's order | stable/stable.stet |
+| It needs that pivot | Takes the median of about log2 n items, a prime number of rows apart, so that they don't keep time with a rotation | stable/stable.stet |
+| Under an eighth comes before the pivot | Sets aside all the items with the pivot's key | stable/stable.stet |
+| A range has been split about log2 n times, counting a lopsided split as two | Falls back on merging halves | stable/stable.stet, stable/runs.stet |
+| The positions are in order | Tells the listener of each one that has changed | stable/reports.stet |
+| It has been told | Moves the items, with at most one swap for each | stable/arrange.stet |
 
 ## Speed
 
@@ -333,7 +333,7 @@ To get the full tables on your machine:
 
 `stet prove` proves these for a slice of any length, and a room that holds anything. The first three
 are for both sorts. The claims are in pdqsort.stet, and their terms and lemmas are in
-src/order.stet, src/positions.stet and src/proofs/.
+the proofs/ folders of src/.
 
 - **No item is lost, repeated or changed,** whatever the comparison answers, and even if it fails.
 - **With a sound comparison, no item ends up after one that it has to come before.** Sound means a
@@ -359,7 +359,7 @@ Where the proofs stop:
   comparison edits something or uses a port. Nor is it for a comparison that's only sound on your
   items, such as `<` on floats that have no NaN among them, or a lookup of row numbers.
 - The three rules about reports are proved for calls of `report`, a one-line helper in
-  src/reports.stet. It's only tested that your listener gets just those calls, and that its failure
+  src/stable/reports.stet. It's only tested that your listener gets just those calls, and that its failure
   comes back through them.
 - A comparison or a listener can still panic or hang by itself.
 - A sort panics if too little stack is left. How much is enough is only tested.

@@ -23,5 +23,5 @@ done
 sources=$(mktemp -d)
 trap 'rm -rf "$sources"' EXIT
 cp -R "$package/package.stet" "$package/pdqsort.stet" "$package/src" "$sources"
-rm "$sources"/src/*.tests
+rm "$sources"/src/*/*.tests
 stet add "$sources" local/pdqsort

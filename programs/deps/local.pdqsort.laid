@@ -1,1 +1,1 @@
-bc02df532f102de90d2daee5578fb557ba11dfd47d5c16bdf3586d90c24e970d7124e081be0c45056b24c8b724ee499a
+e2177618c1cb05340dbde517c5e3a04f25d8f15485a31fa3cb3291b6eb2f7c24e8681b16add3070365b4812552f19a0d

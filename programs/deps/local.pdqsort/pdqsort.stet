@@ -4,9 +4,9 @@
 
 pub module
 
-import ./src/order { is_sound }
-import ./src/quicksort
-import ./src/stable { report }
+import ./src/proofs/order { is_sound }
+import ./src/plain/quicksort
+import ./src/stable/stable { report }
 
 // Sorts the items in place. `before(a, b)` returns true if `a` has to come before `b`, so compare
 // with `<` or `>`. Items that tie may change places.

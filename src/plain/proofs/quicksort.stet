@@ -2,7 +2,7 @@
 
 part of quicksort
 
-import ../order { is_pivot, moves_within }
+import ../../proofs/order { is_pivot, moves_within }
 
 // Whether the items that come before the one at `middle` are exactly those on its left.
 spec fn is_split_at<T: Any>(items: [T], middle: Size, before: fn(T, T) -> Bool) -> Bool {

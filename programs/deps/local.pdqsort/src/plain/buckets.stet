@@ -17,7 +17,7 @@ part proofs/buckets, proofs/splitters
 part proofs/blocks, proofs/block_contents, proofs/block_layout
 
 import ./merge
-import ./order { is_pivot, is_sound }
+import ../proofs/order { is_pivot, is_sound }
 import ./quicksort
 
 // If the pivots that it returns `are_common`, the items are now sorted. Otherwise it has written

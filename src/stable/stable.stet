@@ -10,8 +10,8 @@ part arrange, reports, runs
 part proofs/arrange, proofs/stable
 
 import random
-import ./order { is_sound }
-import ./positions {
+import ../proofs/order { is_sound }
+import ./proofs/positions {
   are_ahead, are_below, are_earlier, is_ahead, is_arrangement, is_rising, is_run,
 }
 

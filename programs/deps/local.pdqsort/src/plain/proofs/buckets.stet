@@ -2,7 +2,7 @@
 
 part of buckets
 
-import ../order { one_way }
+import ../../proofs/order { one_way }
 
 // Each bucket's first block takes up only a small part of a range.
 proof fn blocks_have_room(items: Size, buckets: Int, size: BlockSize) {

@@ -5,7 +5,7 @@
 
 part proofs/insertion
 
-import ./order { is_sound }
+import ../proofs/order { is_sound }
 
 // An Order has room for this many positions.
 pub const max_size = 16

@@ -2,7 +2,7 @@
 
 part proofs/heapsort
 
-import ./order { is_sound }
+import ../proofs/order { is_sound }
 
 // The top of a heap stays in the cache, so only parents from here down are worth a prefetch.
 const first_cold_parent = 1024

@@ -8,7 +8,7 @@
 part proofs/presorted
 
 import ./merge
-import ./order { is_sound }
+import ../proofs/order { is_sound }
 import ./quicksort
 import ./strays { Allowance }
 

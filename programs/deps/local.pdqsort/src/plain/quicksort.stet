@@ -5,7 +5,7 @@ part proofs/quicksort
 import ./buckets { are_starts, max_buckets, max_levels }
 import ./heapsort
 import ./insertion
-import ./order { is_same_except, is_sound }
+import ../proofs/order { is_same_except, is_sound }
 import ./partition { Split, partition }
 import ./pivot
 import ./presorted

@@ -2,7 +2,7 @@
 
 part of merge
 
-import ../order { is_same_except, moves_within }
+import ../../proofs/order { is_same_except, moves_within }
 
 // Whether all that's left to do is to merge items[..start] with items[start..end].
 spec fn are_two_runs<T: Any>(items: [T], start: Int, end: Int, before: fn(T, T) -> Bool) -> Bool {
