@@ -228,7 +228,7 @@ uses the package as it is now.
 | A range has up to 16 items | Uses an insertion sort that doesn't branch on comparisons | plain/insertion.stet |
 | A range looks sorted, either way | Finishes it in one pass, and takes out any strays: up to about 7% of it, or 6% if they're all at the front | plain/presorted.stet |
 | There were strays | Sorts them, and merges them back in groups | plain/merge.stet |
-| A range has 65,536 items or more | Splits it around up to 1,023 pivots at once, so that it's fetched from memory less often | plain/buckets.stet, plain/splitters.stet, plain/blocks.stet |
+| A range has 65,536 items or more | Splits it around up to 1,023 pivots at once, so that it's fetched from memory less often | plain/buckets.stet, plain/bucket_pivots.stet, plain/blocks.stet |
 | Most items tie with those pivots | Sets all their ties aside in that one split | plain/buckets.stet |
 | A shorter range needs a pivot | Takes a median of medians of about √n items | plain/pivot.stet |
 | It splits a range in two | Notes misplaced items in blocks of 64 without branching, then swaps them | plain/partition.stet |

@@ -1,1 +1,1 @@
-e2177618c1cb05340dbde517c5e3a04f25d8f15485a31fa3cb3291b6eb2f7c24e8681b16add3070365b4812552f19a0d
+17a4771e7da40e3b1e6b8d20eff1017e9db6faa8450f6711d3f1816063b68c5e7575c6970c441e6cc2ea82d94f5747ed

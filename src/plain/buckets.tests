@@ -5,12 +5,12 @@ import /tests/shapes { Shape }
 // Whether the items are then sorted, or would be if each bucket were sorted by itself.
 fn partitions_correctly(keys: [Int]) -> Bool {
   var items = numbered(keys), starts: [Size; max_buckets] = [0; max_buckets]
-  chosen = partition(edit items, edit starts, by_key)
+  plan = partition(edit items, edit starts, by_key)
 
   var found = items.map(item => item.key)
-  if not chosen.are_common {
-    for bucket in 0..chosen.buckets() {
-      end = if bucket < chosen.count() { starts[bucket + 1] - 1 } else { keys.size }
+  if not plan.has_common_pivots {
+    for bucket in 0..plan.buckets() {
+      end = if bucket < plan.pivot_count() { starts[bucket + 1] - 1 } else { keys.size }
       found[starts[bucket]..end].sort()
     }
   }
@@ -42,13 +42,13 @@ test "a few common keys are sorted outright, with rare ones below, between and a
   keys =
     List.filled_by(9000, i => if i % 20 == 0 { rng.between(-99, 999) } else { i % common * 99 })
   var items = numbered(keys), starts: [Size; max_buckets] = [0; max_buckets]
-  expect partition(edit items, edit starts, by_key).are_common
+  expect partition(edit items, edit starts, by_key).has_common_pivots
   expect items.map(item => item.key) == keys.sorted() and has_same_items(items, keys)
 }
 
 test "shuffled keys fill the buckets about evenly" {
   var keys = Shape.shuffled.keys(8192), starts: [Size; max_buckets] = [0; max_buckets]
   expect partition(edit keys, edit starts, (a, b) => a < b)
-    == Splitters { levels: 4, are_common: false }
+    == BucketPlan { levels: 4, has_common_pivots: false }
   for bucket in 1..16 { expect 128 <= starts[bucket] - starts[bucket - 1] <= 1280 }
 }

@@ -123,7 +123,7 @@ fn move_strays_to_end<T: Any, E>(
   require 2 * checked <= items.size
   claim is_permutation(items, old items)
   spec is_ready = has_sorted_ends(old items, checked, before)
-  claim if succeeds and is_ready and result is some(size) { is_run(items, 0, size, before) }
+  claim if succeeds and is_ready and result is some(size) { never_falls(items, 0, size, before) }
   claim if succeeds and result is some(size) { size <= items.size <= size + old allowance.limit }
   claim never panics
   claim terminates
@@ -136,7 +136,7 @@ fn move_strays_to_end<T: Any, E>(
     invariant every k in next..items.size { identical(items[k], (old items)[k]) }
 
     // Taking out a stray shortens the run, and what joins it is in order.
-    invariant if is_ready { is_run(items, 0, kept, before) }
+    invariant if is_ready { never_falls(items, 0, kept, before) }
     decreases items.size - next
 
     if kept > 0 and before(items[next], items[kept - 1]) {
@@ -171,7 +171,7 @@ fn move_strays_to_end<T: Any, E>(
 
 // Returns how many items at the front are in order.
 fn run_size<T: Any, E>(items: [T], before: fn(T, T) -> Bool fails E) -> Size fails E {
-  claim if succeeds { is_run(items, 0, result, before) }
+  claim if succeeds { never_falls(items, 0, result, before) }
   claim if succeeds { min(1, items.size) <= result <= items.size }
   claim never panics
   claim terminates
@@ -188,7 +188,7 @@ fn run_size<T: Any, E>(items: [T], before: fn(T, T) -> Bool fails E) -> Size fai
 }
 
 fn short_run_size<T: Any, E>(items: [T], before: fn(T, T) -> Bool fails E) -> Size fails E {
-  claim if succeeds { is_run(items, 0, result, before) }
+  claim if succeeds { never_falls(items, 0, result, before) }
   claim if succeeds { min(1, items.size) <= result <= items.size }
 
   for next in 1..items.size {
@@ -203,7 +203,7 @@ fn short_run_size<T: Any, E>(items: [T], before: fn(T, T) -> Bool fails E) -> Si
 // prefetch, that also speeds up whatever the comparison looks up.
 fn is_in_order<T: Any, E>(items: [T], before: fn(T, T) -> Bool fails E) -> Bool fails E {
   require items.size == window + 1
-  claim if succeeds and result { is_run(items, 0, items.size, before) }
+  claim if succeeds and result { never_falls(items, 0, items.size, before) }
 
   for at in 0..stream_size {
     invariant is_checked_to(items, at, 0, before)

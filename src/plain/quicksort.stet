@@ -178,20 +178,21 @@ fn sort_by_buckets<T: Any, E>(edit items: [T], range: Range, before: fn(T, T) ->
   var starts: [Size; max_buckets] = [0; max_buckets]
 
   // allow(deep-input): each `decreases` on the way is a logarithm, which `stet prove` checks.
-  chosen = buckets.partition(edit items[range.start..range.end], edit starts, before)
-  if chosen.are_common { return }
+  plan = buckets.partition(edit items[range.start..range.end], edit starts, before)
+  if plan.has_common_pivots { return }
 
   // Each level costs a chance, as if it were lopsided. If it wasn't, it halved the range, which
   // then needs one fewer.
-  chances = range.chances - chosen.levels
-  spec places = starts[..chosen.buckets()]
-  for bucket in 0..chosen.buckets() {
+  chances = range.chances - plan.levels
+  spec places = starts[..plan.buckets()]
+  for bucket in 0..plan.buckets() {
     invariant if is_sound(before) {
       has_buckets(items[range.start..range.end], places, bucket, before)
     }
 
     start = range.start + starts[bucket]
-    end = if bucket < chosen.count() { range.start + starts[bucket + 1] - 1 } else { range.end }
+    end = if bucket < plan.pivot_count() { range.start + starts[bucket + 1] - 1 } else { range.end }
+
     part = Range { ..range, start, end, chances, follows_pivot: bucket > 0, may_be_sorted: true }
     spec unsorted = items
     sort_range(edit items, part, before)

@@ -3,14 +3,15 @@
 part of presorted
 
 // Whether no item in start..end comes before its neighbor on the left.
-spec fn is_run<T: Any>(items: [T], start: Int, end: Int, before: fn(T, T) -> Bool) -> Bool {
+spec fn never_falls<T: Any>(items: [T], start: Int, end: Int, before: fn(T, T) -> Bool) -> Bool {
   every k in 1..items.size {
     if start < k < end { not before(items[k], items[k - 1]) }
   }
 }
 
 spec fn has_sorted_ends<T: Any>(items: [T], count: Int, before: fn(T, T) -> Bool) -> Bool {
-  is_run(items, 0, count, before) and is_run(items, items.size - count, items.size, before)
+  never_falls(items, 0, count, before)
+    and never_falls(items, items.size - count, items.size, before)
 }
 
 spec fn has_falling_ends<T: Any>(items: [T], count: Int, before: fn(T, T) -> Bool) -> Bool {

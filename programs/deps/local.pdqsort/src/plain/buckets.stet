@@ -12,28 +12,28 @@
 
 // These are parts so that each function with a `proved require` is private. If another module could
 // call one, every user's release would have to repeat the proofs behind it.
-part blocks, splitters
-part proofs/buckets, proofs/splitters
+part blocks, bucket_pivots
+part proofs/buckets, proofs/bucket_pivots
 part proofs/blocks, proofs/block_contents, proofs/block_layout
 
 import ./merge
 import ../proofs/order { is_pivot, is_sound }
 import ./quicksort
 
-// If the pivots that it returns `are_common`, the items are now sorted. Otherwise it has written
-// where each bucket starts. All but the first have their pivot just before them.
+// If the plan that it returns `has_common_pivots`, the items are now sorted. Otherwise it has
+// written where each bucket starts. All but the first have their pivot just before them.
 //
 // It leaves the buckets to its caller, so that the table of blocks is off the stack by then.
 pub fn partition<T: Any, E>(
   edit items: [T],
   edit starts: [Size; max_buckets],
   before: fn(T, T) -> Bool fails E,
-) -> Splitters fails E {
+) -> BucketPlan fails E {
   require items.size >= 2 * items_per_bucket
   decreases quicksort.depth(items.size) + 3
   claim is_permutation(items, old items)
   claim if succeeds and is_sound(before) {
-    if result.are_common {
+    if result.has_common_pivots {
       items.sorted(before)
     } else {
       every b in 1..result.buckets() { is_pivot(items, starts[b] - 1, before) }
@@ -44,13 +44,13 @@ pub fn partition<T: Any, E>(
   claim never panics except ["deep recursion"]
   claim terminates
 
-  chosen = choose_splitters(edit items, before)
-  spec (undealt, first_pivot) = (items, items.size - chosen.count())
+  plan = choose_pivots(edit items, before)
+  spec (undealt, first_pivot) = (items, items.size - plan.pivot_count())
   spec chosen_pivots = items[first_pivot..]
   var dealt = Blocks { size: block_size_for(items.size) }
-  proof blocks_have_room(items.size, chosen.buckets(), dealt.size)
-  items.edit_split(items.size - chosen.count(), (edit others, pivots) => {
-    dealt.deal(edit others, pivots, ties_only: chosen.are_common, before)
+  proof blocks_have_room(items.size, plan.buckets(), dealt.size)
+  items.edit_split(items.size - plan.pivot_count(), (edit others, pivots) => {
+    dealt.deal(edit others, pivots, ties_only: plan.has_common_pivots, before)
   })
 
   // Going by parts saves the prover a long search.
@@ -62,12 +62,12 @@ pub fn partition<T: Any, E>(
   }
 
   prove is_permutation(items, old items)
-  sort_loose(edit items[dealt.full * dealt.size..], edit starts[..chosen.buckets()], before)
+  sort_loose(edit items[dealt.full * dealt.size..], edit starts[..plan.buckets()], before)
 
   // This step makes the proof much quicker.
   prove is_permutation(items, old items)
-  spec (uninserted, apart, cuts) = (dealt, items, starts[..chosen.buckets()])
-  dealt.insert(edit items, edit starts[..chosen.buckets()])
+  spec (uninserted, apart, cuts) = (dealt, items, starts[..plan.buckets()])
+  dealt.insert(edit items, edit starts[..plan.buckets()])
 
   // So does this.
   prove is_permutation(items, old items)
@@ -77,14 +77,14 @@ pub fn partition<T: Any, E>(
       apart,
       cuts,
       items,
-      starts[..chosen.buckets()],
+      starts[..plan.buckets()],
       chosen_pivots,
-      chosen.are_common,
+      plan.has_common_pivots,
       before,
     )
   }
 
-  chosen
+  plan
 }
 
 // Sorts the loose items, which end with the pivots, and writes where each bucket starts among them.

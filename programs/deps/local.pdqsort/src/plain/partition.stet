@@ -151,7 +151,7 @@ inline fn swap_pairs<T: Any>(
   claim left == 0 or right == 0
   claim is_subset(left, old left), is_subset(right, old right)
   claim (old left).count_ones() - left.count_ones() == (old right).count_ones() - right.count_ones()
-  claim if are_apart(low, old left, high, old right) {
+  claim if are_disjoint(low, old left, high, old right) {
     are_exchanged(old items, items, low, old left & ~left, high, old right & ~right)
   }
 
@@ -162,7 +162,7 @@ inline fn swap_pairs<T: Any>(
     invariant left.count_ones() == (old left).count_ones() - _done
     invariant right.count_ones() == (old right).count_ones() - _done
     invariant is_subset(left, old left), is_subset(right, old right)
-    invariant if are_apart(low, old left, high, old right) {
+    invariant if are_disjoint(low, old left, high, old right) {
       are_exchanged(old items, items, low, old left & ~left, high, old right & ~right)
     }
 

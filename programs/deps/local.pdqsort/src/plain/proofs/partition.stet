@@ -48,7 +48,7 @@ spec fn is_marked(at: Int, start: Int, bits: u64) -> Bool {
 }
 
 // Whether no item is marked in both blocks.
-spec fn are_apart(low: Int, left: u64, high: Int, right: u64) -> Bool {
+spec fn are_disjoint(low: Int, left: u64, high: Int, right: u64) -> Bool {
   every at in low..low + block_size {
     not (is_marked(at, low, left) and is_marked(at, high, right))
   }

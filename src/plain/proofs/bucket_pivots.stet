@@ -3,7 +3,7 @@
 part of buckets
 
 // Whether each of the first `count` places is at least `gap` after those before it.
-spec fn are_apart(places: [u16], count: Int, gap: Int) -> Bool {
+spec fn are_spaced(places: [u16], count: Int, gap: Int) -> Bool {
   count <= places.size and every k in 0..count {
     every j in 0..k { places[j] + gap <= places[k] }
   }

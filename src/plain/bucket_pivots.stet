@@ -17,34 +17,37 @@ const batch_size = 64
 // Prefetches stall if they come in a burst, so there's one for this many comparisons.
 const prefetch_interval = 8
 
-// Describes the pivots that `choose_splitters` has left at the end of a range, in order.
-pub data Splitters {
-  // Each level of a binary search among them doubles the number of buckets.
+// How a range is to be split. `choose_pivots` leaves the pivots themselves at its end, in order.
+pub data BucketPlan {
+  // Each level of a binary search among the pivots doubles the number of buckets.
   levels: Int where 1 <= it <= max_levels,
 
-  // Whether most of the range seems to tie with one or another of them.
-  are_common: Bool,
+  // Whether most of the range seems to tie with one pivot or another.
+  has_common_pivots: Bool,
 }
 
-pub fn Splitters.buckets(self) -> Size { 1 << @levels }
+pub fn BucketPlan.buckets(self) -> Size { 1 << @levels }
 
-pub fn Splitters.count(self) -> Size { @buckets() - 1 }
+pub fn BucketPlan.pivot_count(self) -> Size { @buckets() - 1 }
 
 // Moves the pivots to the end of the items. They're the common keys of a random sample if it has
 // such, and otherwise evenly spaced among its keys.
-fn choose_splitters<T: Any, E>(edit items: [T], before: fn(T, T) -> Bool fails E) -> Splitters
+fn choose_pivots<T: Any, E>(edit items: [T], before: fn(T, T) -> Bool fails E) -> BucketPlan
     fails E {
   require items.size >= 2 * items_per_bucket
   decreases quicksort.depth(items.size) + 2
   claim is_permutation(items, old items)
   claim if succeeds { result.buckets() * items_per_bucket <= items.size }
-  claim if succeeds and is_sound(before) { items[items.size - result.count()..].sorted(before) }
+  claim if succeeds and is_sound(before) {
+    items[items.size - result.pivot_count()..].sorted(before)
+  }
+
   claim never panics except ["deep recursion"]
   claim terminates
 
-  most = Splitters {
+  most = BucketPlan {
     levels: min(max_levels, (items.size / items_per_bucket).bit_width() - 1),
-    are_common: false,
+    has_common_pivots: false,
   }
 
   // A fixed seed makes a sort repeatable. Data that's built to defeat it only gets heapsort.
@@ -55,26 +58,26 @@ fn choose_splitters<T: Any, E>(edit items: [T], before: fn(T, T) -> Bool fails E
   quicksort.sort_without_buckets(edit items[..size], before)
 
   var places = [u16(0); max_buckets]
-  pivots = find_common(items[..size], most.count(), edit places, before) else most
-  if not pivots.are_common {
-    for i in 0..pivots.count() {
+  plan = find_common(items[..size], most.pivot_count(), edit places, before) else most
+  if not plan.has_common_pivots {
+    for i in 0..plan.pivot_count() {
       invariant every k in 0..i { places[k] == (k + 1) * samples_per_bucket }
 
-      places[i] = u16((i + 1) * size / pivots.buckets())
+      places[i] = u16((i + 1) * size / plan.buckets())
     }
   }
 
-  prove every k in 0..pivots.count() { places[k] < size }
-  first = items.size - pivots.count()
+  prove every k in 0..plan.pivot_count() { places[k] < size }
+  first = items.size - plan.pivot_count()
   spec sample = items[..size]
-  for i in 0..pivots.count() {
+  for i in 0..plan.pivot_count() {
     invariant every k in 0..i { identical(items[first + k], sample[places[k]]) }
-    invariant every k in i..pivots.count() { identical(items[places[k]], sample[places[k]]) }
+    invariant every k in i..plan.pivot_count() { identical(items[places[k]], sample[places[k]]) }
 
     items.swap(places[i], first + i)
   }
 
-  pivots
+  plan
 }
 
 // Looks for up to `limit` repeated keys that make up most of a sorted sample. If there are such, it
@@ -84,13 +87,13 @@ fn find_common<T: Any, E>(
   limit: Size,
   edit places: [u16; max_buckets],
   before: fn(T, T) -> Bool fails E,
-) -> Splitters? fails E {
+) -> BucketPlan? fails E {
   require limit < max_buckets, 0 < sample.size <= max_buckets * samples_per_bucket
-  claim if succeeds and result is some(pivots) {
-    pivots.are_common
-      and pivots.levels <= limit.bit_width()
-      and are_apart(places, pivots.count(), 1)
-      and every k in 0..pivots.count() { places[k] < sample.size }
+  claim if succeeds and result is some(plan) {
+    plan.has_common_pivots
+      and plan.levels <= limit.bit_width()
+      and are_spaced(places, plan.pivot_count(), 1)
+      and every k in 0..plan.pivot_count() { places[k] < sample.size }
   }
 
   claim never panics
@@ -100,7 +103,7 @@ fn find_common<T: Any, E>(
   for at in 1..=sample.size {
     invariant 0 <= keys <= limit, 0 <= covered <= run < at, keys > 0 or covered == 0
     invariant every k in 0..keys { places[k] + 2 <= run }
-    invariant are_apart(places, keys, 2)
+    invariant are_spaced(places, keys, 2)
 
     if at < sample.size and not before(sample[run], sample[at]) { continue }
     if at - run >= 2 and keys < limit {
@@ -115,19 +118,19 @@ fn find_common<T: Any, E>(
   if 4 * covered < 3 * sample.size { return none }
 
   // A search needs one less than a power of two, so the first few keys are each used twice.
-  pivots = Splitters { levels: keys.bit_width(), are_common: true }
-  doubled = pivots.count() - keys
+  plan = BucketPlan { levels: keys.bit_width(), has_common_pivots: true }
+  doubled = plan.pivot_count() - keys
   prove 0 <= doubled < keys
   spec runs = places
-  for i in reverse 0..pivots.count() {
-    invariant every k in i..pivots.count() {
+  for i in reverse 0..plan.pivot_count() {
+    invariant every k in i..plan.pivot_count() {
       places[k] == if k < 2 * doubled { runs[k / 2] + k % 2 } else { runs[k - doubled] }
     }
 
     places[i] = if i < 2 * doubled { places[i / 2] + u16(i % 2) } else { places[i - doubled] }
   }
 
-  pivots
+  plan
 }
 
 // Notes each item's bucket, which is the number of pivots that it doesn't come before. With
