@@ -185,15 +185,3 @@ fn first_bits(count: Count) -> u64 {
 
   if count == 0 { 0 } else { u64.max_value() >> (64 - count) }
 }
-
-// Whether all the items before `low` belong on the left, and none of those from `high` on.
-pub spec fn is_split_around<T: Any>(
-  items: [T],
-  low: Int,
-  high: Int,
-  goes_left: fn(T) -> Bool,
-) -> Bool {
-  every at in 0..items.size {
-    if goes_left(items[at]) { at < high } else { at >= low }
-  }
-}

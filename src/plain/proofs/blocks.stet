@@ -2,6 +2,21 @@
 
 part of buckets
 
+// Whether each full block belongs to one of this many buckets.
+spec fn Blocks.has_labels_below(self, buckets: Int) -> Bool {
+  @full < max_blocks and every k in 0..@full { @labels[k] < buckets }
+}
+
+// Whether buckets could start at these places, with a pivot between each two, in `size` items.
+pub spec fn are_starts(starts: [Size], size: Int) -> Bool {
+  starts.size > 0
+    and starts[0] == 0
+    and (every b in 0..starts.size { starts[b] <= size })
+    and every c in 0..starts.size {
+      every b in 0..c { starts[b] < starts[c] }
+    }
+}
+
 // Dealing
 
 spec fn full_among(labels: [u16]) -> Int { labels.count(label => label != no_bucket) }

@@ -333,100 +333,3 @@ inline fn swap_ranges<T: Any>(edit items: [T], a: Size, b: Size, size: Size, nex
     items.swap(a + i, b + i)
   }
 }
-
-// Whether each full block belongs to one of this many buckets.
-spec fn Blocks.has_labels_below(self, buckets: Int) -> Bool {
-  @full < max_blocks and every k in 0..@full { @labels[k] < buckets }
-}
-
-// Whether buckets could start at these places, with a pivot between each two, in `size` items.
-pub spec fn are_starts(starts: [Size], size: Int) -> Bool {
-  starts.size > 0
-    and starts[0] == 0
-    and (every b in 0..starts.size { starts[b] <= size })
-    and every c in 0..starts.size {
-      every b in 0..c { starts[b] < starts[c] }
-    }
-}
-
-// Whether each item belongs in the bucket that its block is labeled with.
-spec fn are_dealt<T: Any>(
-  items: [T],
-  labels: [u16],
-  size: BlockSize,
-  pivots: [T],
-  ties_only: Bool,
-  before: fn(T, T) -> Bool,
-) -> Bool {
-  every at in 0..items.size {
-    belongs(items[at], label_at(labels, at, size), pivots, ties_only, before)
-  }
-}
-
-// The label of the block that an item is in.
-spec fn label_at(labels: [u16], at: Int, size: BlockSize) -> Int {
-  Int(labels.get(at / size) else no_bucket)
-}
-
-// Whether each bucket now has items from its own blocks, and then its loose items in their order.
-spec fn Blocks.are_inserted<T: Any>(
-  self,
-  was: [T],
-  was_starts: [Size],
-  now: [T],
-  starts: [Size],
-) -> Bool {
-  opaque
-  every b in 0..starts.size {
-    every at in 0..now.size { @is_inserted(now[at], at, b, was, was_starts, starts) }
-  }
-}
-
-spec fn Blocks.is_inserted<T: Any>(
-  self,
-  item: T,
-  at: Int,
-  bucket: Size,
-  was: [T],
-  was_starts: [Size],
-  starts: [Size],
-) -> Bool {
-  if starts.size != was_starts.size { return false }
-  if not is_in_bucket(at, bucket, starts) { return true }
-
-  dealt = @full * @size
-  loose = loose_place(at, bucket, was_starts, starts, dealt)
-  if loose < was_starts[bucket] { return was_dealt(item, bucket, was, @labels, dealt, @size) }
-  dealt + loose < was.size and identical(item, was[dealt + loose])
-}
-
-// A bucket's places include that of the next one's pivot.
-spec fn is_in_bucket(at: Int, bucket: Int, starts: [Size]) -> Bool {
-  0 <= bucket < starts.size
-    and starts[bucket] <= at
-    and (bucket + 1 == starts.size or at < starts[bucket + 1])
-}
-
-// Where a loose item of this bucket was among the loose ones, before `dealt` items were inserted.
-spec fn loose_place(at: Int, bucket: Size, was_starts: [Size], starts: [Size], dealt: Int) -> Int {
-  at
-    - if bucket + 1 < min(starts.size, was_starts.size) {
-      starts[bucket + 1] - was_starts[bucket + 1]
-    } else {
-      dealt
-    }
-}
-
-// Whether an item is one of the first `dealt`, in a block of this bucket.
-spec fn was_dealt<T: Any>(
-  item: T,
-  bucket: Int,
-  items: [T],
-  labels: [u16],
-  dealt: Int,
-  size: BlockSize,
-) -> Bool {
-  any from in 0..items.size {
-    from < dealt and identical(item, items[from]) and label_at(labels, from, size) == bucket
-  }
-}

@@ -2,6 +2,25 @@
 
 part of buckets
 
+// Whether each item belongs in the bucket that its block is labeled with.
+spec fn are_dealt<T: Any>(
+  items: [T],
+  labels: [u16],
+  size: BlockSize,
+  pivots: [T],
+  ties_only: Bool,
+  before: fn(T, T) -> Bool,
+) -> Bool {
+  every at in 0..items.size {
+    belongs(items[at], label_at(labels, at, size), pivots, ties_only, before)
+  }
+}
+
+// The label of the block that an item is in.
+spec fn label_at(labels: [u16], at: Int, size: BlockSize) -> Int {
+  Int(labels.get(at / size) else no_bucket)
+}
+
 // Whether the full blocks, and the filled parts of the open ones, have only their buckets' items.
 spec fn is_filled<T: Any>(
   items: [T],

@@ -2,6 +2,69 @@
 
 part of buckets
 
+// Whether each bucket now has items from its own blocks, and then its loose items in their order.
+spec fn Blocks.are_inserted<T: Any>(
+  self,
+  was: [T],
+  was_starts: [Size],
+  now: [T],
+  starts: [Size],
+) -> Bool {
+  opaque
+  every b in 0..starts.size {
+    every at in 0..now.size { @is_inserted(now[at], at, b, was, was_starts, starts) }
+  }
+}
+
+spec fn Blocks.is_inserted<T: Any>(
+  self,
+  item: T,
+  at: Int,
+  bucket: Size,
+  was: [T],
+  was_starts: [Size],
+  starts: [Size],
+) -> Bool {
+  if starts.size != was_starts.size { return false }
+  if not is_in_bucket(at, bucket, starts) { return true }
+
+  dealt = @full * @size
+  loose = loose_place(at, bucket, was_starts, starts, dealt)
+  if loose < was_starts[bucket] { return was_dealt(item, bucket, was, @labels, dealt, @size) }
+  dealt + loose < was.size and identical(item, was[dealt + loose])
+}
+
+// A bucket's places include that of the next one's pivot.
+spec fn is_in_bucket(at: Int, bucket: Int, starts: [Size]) -> Bool {
+  0 <= bucket < starts.size
+    and starts[bucket] <= at
+    and (bucket + 1 == starts.size or at < starts[bucket + 1])
+}
+
+// Where a loose item of this bucket was among the loose ones, before `dealt` items were inserted.
+spec fn loose_place(at: Int, bucket: Size, was_starts: [Size], starts: [Size], dealt: Int) -> Int {
+  at
+    - if bucket + 1 < min(starts.size, was_starts.size) {
+      starts[bucket + 1] - was_starts[bucket + 1]
+    } else {
+      dealt
+    }
+}
+
+// Whether an item is one of the first `dealt`, in a block of this bucket.
+spec fn was_dealt<T: Any>(
+  item: T,
+  bucket: Int,
+  items: [T],
+  labels: [u16],
+  dealt: Int,
+  size: BlockSize,
+) -> Bool {
+  any from in 0..items.size {
+    from < dealt and identical(item, items[from]) and label_at(labels, from, size) == bucket
+  }
+}
+
 // Whether each of the first `count` blocks is labeled with a place that suits it.
 spec fn are_places(labels: [u16], count: Int, owners: [u16], cuts: [Int]) -> Bool {
   are_loose_places(labels, owners.size, count - owners.size, count, owners, cuts)

@@ -1,6 +1,18 @@
-// What the bits of a block's notes stand for.
+// What it means for items to be split, and what the bits of a block's notes stand for.
 
 part of partition
+
+// Whether all the items before `low` belong on the left, and none of those from `high` on.
+pub spec fn is_split_around<T: Any>(
+  items: [T],
+  low: Int,
+  high: Int,
+  goes_left: fn(T) -> Bool,
+) -> Bool {
+  every at in 0..items.size {
+    if goes_left(items[at]) { at < high } else { at >= low }
+  }
+}
 
 // Whether only the first `size` bits may be set.
 spec fn fits(bits: u64, size: Int) -> Bool {
