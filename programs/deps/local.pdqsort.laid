@@ -1,1 +1,1 @@
-caa286fe56fe371ce29265a9cde62be28676724d271ea839fc56ea8662695c3323cd6c708ebe5d6402a0ddc985bd5273
+91c6592229a101c9756488f34c493f5897f6e2ff9e7787d77c2ade26f3268ae2f52cd1b84f10a51df9fbf7cf052894fd

@@ -302,7 +302,7 @@ fn Blocks.move_to_labels<T: Any>(edit self, edit items: [T]) {
 
       to = Int(@labels[block])
       spec places = @labels[..blocks]
-      proof swap_places_one(places, block)
+      proof sending_places_one(places, block)
       @swap(edit items, block, to, next: @labels[to])
     }
   }

@@ -10,10 +10,9 @@ part arrange, reports, runs
 part proofs/arrange, proofs/stable
 
 import random
+import ../proofs/arrangements { is_arrangement, misplaced, sending_places_one }
 import ../proofs/order { is_sound }
-import ./proofs/positions {
-  are_ahead, are_below, are_earlier, is_ahead, is_arrangement, is_rising, is_run,
-}
+import ./proofs/positions { are_ahead, are_below, are_earlier, is_ahead, is_rising, is_run }
 
 // A range of up to this many positions goes to insertion sort.
 const max_short = 16

@@ -232,11 +232,6 @@ spec fn are_distinct(places: [u16], count: Int) -> Bool {
   }
 }
 
-// Whether every block has a place of its own, and there are no gaps.
-spec fn is_arrangement(places: [u16]) -> Bool {
-  are_distinct(places, places.size) and every k in 0..places.size { places[k] < places.size }
-}
-
 proof fn blocks_fit(full: Size, start: Size, size: BlockSize, items: Size) {
   require start <= items - full * size
   claim (full + start / size) * size <= items, full + start / size <= items / size
@@ -253,26 +248,4 @@ proof fn places_of_bucket(owners: [u16], bucket: Int, start: Size, size: BlockSi
   claim 0 <= start % size <= start, start % size < size
   claim 0 <= items_before(owners, bucket, size),
     items_before(owners, bucket + 1, size) <= owners.size * size
-}
-
-// Moving the blocks
-
-spec fn misplaced(places: [u16]) -> Int {
-  opaque
-
-  claim result >= 0
-
-  range_list(0, places.size).count(k => places[k] != k)
-}
-
-// Sending a block to its place leaves one fewer to move.
-proof fn swap_places_one(places: [u16], block: Int) {
-  require 0 <= block < places.size, is_arrangement(places), places[block] != block
-
-  spec after = places.swapped(block, places[block])
-  claim is_arrangement(after), misplaced(after) < misplaced(places)
-
-  spec to = Int(places[block])
-  spec all = range_list(0, places.size)
-  count_differs_at(all, to, k => places[k] != k and k != to, k => places[k] != k)
 }

@@ -19,21 +19,3 @@ proof fn inverse_leads_to_order<T: Any>(items: [T], order: [Int], places: [Int])
 
   pigeonhole_in_range(order, position => position, 0, order.size)
 }
-
-spec fn misplaced(places: [Int]) -> Int {
-  opaque
-
-  claim result >= 0
-
-  range_list(0, places.size).count(k => places[k] != k)
-}
-
-// Sending an item to its place leaves one fewer to move.
-proof fn sending_places_one(places: [Int], at: Int) {
-  require 0 <= at < places.size, is_arrangement(places), places[at] != at
-  claim misplaced(places.swapped(at, places[at])) < misplaced(places)
-
-  spec to = places[at]
-  spec all = range_list(0, places.size)
-  count_differs_at(all, to, k => places[k] != k and k != to, k => places[k] != k)
-}

@@ -43,8 +43,3 @@ pub spec fn are_ahead<T: Any>(
     every j in 0..second.size { is_ahead(items, first[i], second[j], before) }
   }
 }
-
-// Whether it has each position below its size once.
-pub spec fn is_arrangement(order: [Int]) -> Bool {
-  are_below(order, order.size) and order.all_distinct(position => position)
-}

@@ -17,6 +17,7 @@ part proofs/buckets, proofs/bucket_pivots
 part proofs/blocks, proofs/block_contents, proofs/block_layout
 
 import ./merge
+import ../proofs/arrangements { is_arrangement, misplaced, sending_places_one }
 import ../proofs/order { is_pivot, is_sound }
 import ./quicksort
 
