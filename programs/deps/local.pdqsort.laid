@@ -1,1 +1,1 @@
-91c6592229a101c9756488f34c493f5897f6e2ff9e7787d77c2ade26f3268ae2f52cd1b84f10a51df9fbf7cf052894fd
+5b2af8b2f10392361eb4299a82bf2e6c47b6e2c5708667f42abe4da74b0ec57ddceb0f33e24f7bbf5ec250aadae543e6

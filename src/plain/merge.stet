@@ -6,7 +6,7 @@
 
 part proofs/merge
 
-import ../proofs/order { is_sorted_except, is_sound }
+import ../proofs/order { is_sound }
 
 // How many items ahead a pass prefetches. A prefetch that's out of range does no harm.
 const lookahead = 64

@@ -23,24 +23,6 @@ pub proof fn one_way<T: Any>(a: T, b: T, before: fn(T, T) -> Bool) {
   claim not before(a, b) or not before(b, a)
 }
 
-// If a may go ahead of b, and b of c, then a may go ahead of c.
-pub proof fn chain<T: Any>(a: T, b: T, c: T, before: fn(T, T) -> Bool) {
-  require is_sound(before)
-  claim before(b, a) or before(c, b) or not before(c, a)
-}
-
-// Whether any two items that are out of order are both in start..end.
-pub spec fn is_sorted_except<T: Any>(
-  items: [T],
-  start: Int,
-  end: Int,
-  before: fn(T, T) -> Bool,
-) -> Bool {
-  every i in 0..items.size {
-    every j in 0..i { (start <= j and i < end) or not before(items[i], items[j]) }
-  }
-}
-
 pub spec fn is_same_except<T: Any>(was: [T], now: [T], start: Int, end: Int) -> Bool {
   now.size == was.size
     and every at in 0..now.size { start <= at < end or identical(now[at], was[at]) }
