@@ -215,119 +215,20 @@ programs/demo/columns.stet is the part to copy.
     programs/stet.sh build demo/main.stet -o "$PWD/tmp/demo"
     tmp/demo aircraft miles miles date
 
-The programs are a project of their own, so that `stet prove` doesn't repeat the package's proofs
-for each of their comparisons. They have a copy of the package in programs/deps/, as a user would,
-so plain `stet` works in programs/ and `stet review` can read them. After you edit the package, run
-programs/update.sh and commit what it writes, or test/programs.sh fails. programs/stet.sh always
-uses the package as it is now.
-
-## How it works
-
-| When | `sort` | In src/ |
-|-|-|-|
-| A range has up to 16 items | Uses an insertion sort that doesn't branch on comparisons | plain/insertion.stet |
-| A range looks sorted, either way | Finishes it in one pass, and takes out any strays: up to about 7% of it, or 6% if they're all at the front | plain/presorted.stet |
-| There were strays | Sorts them, and merges them back in groups | plain/merge.stet |
-| A range has 65,536 items or more | Splits it around up to 1,023 pivots at once, so that it's fetched from memory less often | plain/buckets.stet, plain/bucket_pivots.stet, plain/blocks.stet |
-| Most items tie with those pivots | Sets all their ties aside in that one split | plain/buckets.stet |
-| A shorter range needs a pivot | Takes a median of medians of about √n items | plain/pivot.stet |
-| It splits a range in two | Notes misplaced items in blocks of 64 without branching, then swaps them | plain/partition.stet |
-| A pivot ties with the one before | Sets aside all the items with that key | plain/quicksort.stet |
-| A side gets under an eighth | Shuffles the items that the next pivots come from | plain/pivot.stet |
-| That has happened log2 n times, counting a split into 2^k buckets as k | Falls back on heapsort | plain/heapsort.stet |
-
-`sort_stable` sorts a list of the items' positions, in its room. It only moves the items after its
-last comparison and report, which is why a failure has nothing to undo.
-
-| When | `sort_stable` | In src/ |
-|-|-|-|
-| A range has up to 16 items | Uses an insertion sort | stable/stable.stet |
-| At least its first half is in order, either way | Keeps that part or turns it around, but not its ties, then sorts the rest and merges it in | stable/runs.stet |
-| It isn't | Splits it around a pivot, keeping each side's order | stable/stable.stet |
-| It needs that pivot | Takes the median of about log2 n items, a prime number of rows apart, so that they don't keep time with a rotation | stable/stable.stet |
-| Under an eighth comes before the pivot | Sets aside all the items with the pivot's key | stable/stable.stet |
-| A range has been split about log2 n times, counting a lopsided split as two | Falls back on merging halves | stable/stable.stet, stable/runs.stet |
-| The positions are in order | Tells the listener of each one that has changed | stable/reports.stet |
-| It has been told | Moves the items, with at most one swap for each | stable/arrange.stet |
-
 ## Speed
 
-These are milliseconds for a million items, on one core of a 2 GHz Xeon. A logbook entry is 88 bytes.
+On one core of a 2 GHz Xeon, a click on a million logbook entries takes 4 to 93 ms with `sort`, and
+18 to 220 ms with `sort_stable`. Numbers that are built to defeat a sort still take a fraction of a
+second. Hostile keys that are text, or that the comparison looks up elsewhere, are only promised to
+cost order n log n. [docs/SPEED.md](docs/SPEED.md) has the tables.
 
 The times, and the promise of a fraction of a second, are for native builds only. In a JavaScript
 build, a click on a million entries can take seconds.
 
-### `sort`
+## Working on the package
 
-In a sitting, each click sorts what the one before left. Row numbers are sorted by a comparison that
-looks each one up in the logbook.
-
-| A click on | Entries | Row numbers |
-|-|-:|-:|
-| Date, already in order | 4 | 4 |
-| Aircraft, of six types | 13 | 11 |
-| Route, which is text | 81 | 102 |
-| Minutes | 21 | 21 |
-| Flight number | 46 | 45 |
-| Miles | 28 | 28 |
-| Miles again, downward | 4 | 7 |
-| Aircraft and then date | 63 | 75 |
-| Date, after that | 39 | 44 |
-| Date, with 10 late entries at the end | 8 | 9 |
-| Date, with 5,000 | 15 | 15 |
-
-Here each sort gets a fresh copy of its items, which makes the logbook's times longer.
-
-| | pdqsort | Stet's `sort_unstable` | Stet's `sort_with`, which allocates |
-|-|-:|-:|-:|
-| Logbook by date, already in order | 10 | 13 | 12 |
-| Logbook by date, after another column | 61 | 97 | 158 |
-| Logbook by aircraft | 23 | 40 | 51 |
-| Logbook by miles | 47 | 87 | 114 |
-| Logbook by route | 93 | 120 | 252 |
-| Ints, shuffled | 23 | 23 | 17 |
-| Ints, of two values | 4 | 2 | 5 |
-| Ints, descending with ties | 0.4 | 20 | 10 |
-| Ints, built to defeat pdqsort | 64 | 22 | 10 |
-
-For bare numbers in no order, Stet's own sorts are as fast or faster. Each comparison that a program
-gives `sort` adds about 60 KB of code.
-
-### `sort_stable`
-
-Here too each sort gets a fresh copy. `sort` breaks ties by each entry's earlier position, which is
-stored in the entry, so both give the same order.
-
-| Logbook by | `sort_stable` | `sort`, with a tie-break |
-|-|-:|-:|
-| Date, already in order | 18 | 15 |
-| Date, in the opposite order | 35 | 100 |
-| Date, with 10 late entries at the end | 44 | 21 |
-| Date, after another column | 120 | 110 |
-| Aircraft, of six types | 69 | 56 |
-| Miles | 130 | 93 |
-| Route, which is text | 220 | 300 |
-
-### Hostile keys
-
-Each sort gets a logbook whose keys were built to defeat it. These are the slower of two attacks,
-one of which uses ties.
-
-| The keys are | `sort_stable` | `sort` |
-|-|-:|-:|
-| Numbers in the entries | 350 | 550 |
-| Text in the entries | 800 | 1,500 |
-| Numbers that row numbers look up | 1,000 | 930 |
-| Text that row numbers look up | 1,600 | 2,500 |
-
-So hostile numbers in the entries still take a fraction of a second. The others are only promised to
-cost order n log n.
-
-To get the full tables on your machine:
-
-    programs/stet.sh build bench/sitting.stet -o "$PWD/tmp/sitting" && tmp/sitting
-    programs/stet.sh build bench/main.stet -o "$PWD/tmp/bench" && tmp/bench
-    programs/stet.sh build bench/stable.stet -o "$PWD/tmp/stable" && tmp/stable
+[docs/DESIGN.md](docs/DESIGN.md) explains how the sorts work, and [AGENTS.md](AGENTS.md) says where
+things are and what to run after an edit.
 
 ## What's checked
 
@@ -375,60 +276,4 @@ Where the proofs stop:
 The compiler checks that both sorts allocate nothing, and that they use no clock, outside randomness
 or other port.
 
-These are tested for `sort`:
-
-- **The keys come out as a slow sort gives them,** for every list of up to five keys, generated
-  lists, and 14 patterns of up to 1,200 keys. Longer lists, which are split into buckets, are
-  compared with Stet's own sort, up to three million keys. So are floats, row numbers, and
-  comparisons that count their calls or could fail.
-- **No item is lost,** with five kinds of inconsistent comparison, and ones that fail partway.
-- **A comparison's failure stops the sort at once,** and reaches the caller.
-- **The comparisons are few.** Sorted keys take one pass, either way, with any ties and with one
-  stray anywhere. Eight different values take about five at most. Keys from an adversary that
-  watches the sort stay under 3 n log2 n, or 4 if it uses ties, and inconsistent comparisons under
-  4 n log2 n. Those limits are for the attacks that are tried, and another might cost more.
-- **Up to 6% of late entries in a million keys take at most five comparisons a key**
-  (test/checks.sh), whether the rest rise or fall. That's tried with nine kinds of late
-  entries, one of them hostile, after seven kinds of sorted keys.
-- **All of the work is limited, swaps included** (test/work.sh). At 32,768 keys and at a million,
-  it's held to a multiple of n for sorted keys, few values and strays, and of n log2 n for other
-  patterns, hostile keys and lies.
-- **The same input gives the same result,** by way of the same comparisons.
-- **A sort allocates nothing.**
-
-And these for `sort_stable`:
-
-- **It gives exactly what a slow stable sort does,** in both directions, for every list of up to
-  five keys, generated lists, and 14 patterns of up to 600 keys. So does a comparison that could
-  fail. Row numbers that look up floats, and lists of up to three million keys, are compared with
-  Stet's own sort.
-- **With too little room, the comparison is never called.**
-- **A comparison's failure reaches the caller, and no call follows it.**
-- **An inconsistent comparison gives the same order in any room,** and loses no item.
-- **A listener hears just the moves that the slow sort makes,** so items that look alike are told
-  apart. A flight is followed through four clicks on the demo's million, and test/readme.sh runs the
-  example above.
-- **Listening changes neither the order nor the comparisons,** with a sound comparison and five
-  inconsistent ones, for up to 100,000 items. The reports alone rebuild the result.
-- **A listener's failure reaches the caller,** who can tell it from the other two.
-- **The comparisons are few.** Keys in order take one pass, and in the opposite order at most two,
-  with any ties. A few late entries add one more. Eight different values take at most six, or 16 if
-  they're placed to spoil the pivots. Keys from the adversary stay under 2 n log2 n, and
-  inconsistent comparisons under 5 n log2 n. Again, another attack might cost more.
-- **All of the work is limited** (test/work.sh), in the same way as for `sort`. That's measured
-  without a listener.
-- **It allocates nothing,** with a listener or without.
-
-And these for both:
-
-- **A program with no claims is released without any of the package's proofs** (test/release.sh).
-  That's tried with texts, floats, row numbers, and awkward items and comparisons.
-- **Up to twenty values in rotation take at most ten comparisons an item** (test/checks.sh).
-  That's tried at every size from 1,000 to 2,499 and at others up to a million, with an adversary
-  choosing the rotation's order.
-- **A thread with just the stack in the first table is enough** (test/threads.sh), for every
-  pattern, hostile keys and lies. That's tried from C on x86-64, with up to a million items of 8 and
-  88 bytes, and 70,000 of 512 bytes and of 4 KB. test/stack.sh also limits the part of it that a
-  sort writes.
-
-The times above are measured by hand, and no test depends on the clock.
+[docs/TESTS.md](docs/TESTS.md) lists what's tested.
