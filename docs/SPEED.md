@@ -1,7 +1,7 @@
 # Speed
 
-These are milliseconds for a million items, on one core of a 2 GHz Xeon. A logbook entry is 88 bytes.
-They're measured by hand, and are for native builds only.
+These are milliseconds for a million items, on one core of a 2 GHz Xeon. A logbook entry is 88
+bytes. The times are measured by hand, and are for native builds only.
 
 ## `sort`
 

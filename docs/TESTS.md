@@ -57,4 +57,6 @@ detail of what's tested. No test depends on the clock.
   pattern, hostile keys and lies. That's tried from C on x86-64, with up to a million items of 8 and
   88 bytes, and 70,000 of 512 bytes and of 4 KB. test/stack.sh also limits the part of it that a
   sort writes.
-- **README.md's examples print what it says** (test/readme.sh).
+- **README.md's examples print what it says** (test/readme.sh), in a project that's made by its
+  commands.
+- **A user's claim can rest on the package's** (slow/claims.sh), apart from those about reports.

@@ -1,5 +1,5 @@
 #!/bin/sh
-# Calls each sort from C, on a thread with just the stack that README.md's first table gives for it.
+# Calls each sort from C, on a thread with just the stack that README.md's table gives for it.
 set -eu
 
 . "$(dirname "$0")/../programs/scratch.sh"
